@@ -1,0 +1,51 @@
+// Stars, and Newton's law with G = 1 and no softening.
+import ./vector { Vector }
+
+// These ranges take a galaxy in any usual units, and keep every force within what an F64 holds.
+pub type Coordinate = F64 where it == 0.0 or 1e-50 <= it.abs() <= 1e50
+pub type Mass = F64 where 1e-50 <= it <= 1e50
+
+pub data Star { x: Coordinate, y: Coordinate, mass: Mass }
+
+pub type Stars = List<Star> where it.size > 0
+
+// A star's index in its list.
+pub type StarId = Size
+
+// One star, or several that are treated as one.
+pub data PointMass { position: Vector, mass: F64 }
+
+pub fn Star.position(self) -> Vector { Vector { x: @x, y: @y } }
+
+pub fn Star.point_mass(self) -> PointMass { PointMass { position: @position(), mass: @mass } }
+
+// A source at the star's own place has no direction to pull in, so it gives no force.
+pub fn Star.pull_from(self, source: PointMass) -> Vector {
+  offset = source.position.minus(@position())
+  distance = offset.length()
+  if distance == 0.0 { return vector.zero }
+  offset.times(1.0 / distance).times(@mass * source.mass / (distance * distance))
+}
+
+// Adds up the pulls of `members`, one by one.
+pub fn Star.exact_pull_from(self, stars: [Star], members: [StarId]) -> Vector {
+  var total = vector.zero
+  for id in members { total = total.plus(@pull_from(stars[id].point_mass())) }
+  total
+}
+
+// Returns the members' whole mass, at their center of mass.
+pub fn combine(stars: [Star], members: [StarId]) -> PointMass {
+  require not members.is_empty()
+
+  // Measuring from a member keeps the digits of a small clump that's far from the origin.
+  origin = stars[members[0]].position()
+  var mass = 0.0, moment = vector.zero
+  for id in members {
+    star = stars[id]
+    mass += star.mass
+    moment = moment.plus(star.position().minus(origin).times(star.mass))
+  }
+
+  PointMass { position: origin.plus(moment.times(1.0 / mass)), mass }
+}
