@@ -1,0 +1,16 @@
+// Stars for other modules' tests.
+import ./gravity { Coordinate, Star, Stars }
+
+// Generated stars on a small grid, so that they often coincide or lie on a dividing line.
+pub type GridLine = Int where -8 <= it <= 8
+pub data GridStar { x: GridLine, y: GridLine, extra_mass: u8 }
+pub type GridStars = List<GridStar> where it.size > 0
+
+pub fn from_grid(grid: GridStars) -> Stars {
+  grid.map(star => Star { x: F64(star.x), y: F64(star.y), mass: F64(star.extra_mass) + 1.0 })
+}
+
+// Returns stars of mass 1.
+pub fn at(places: [(Coordinate, Coordinate)]) -> Stars {
+  places.map(((x, y)) => Star { x, y, mass: 1.0 })
+}

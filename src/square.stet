@@ -1,0 +1,61 @@
+// The squares that the plane is divided into.
+import ./vector { Vector }
+
+// A square is kept as its edges, so that its quarters meet exactly however the numbers round.
+pub data Square { left: F64, right: F64, bottom: F64, top: F64 }
+
+pub type Quadrant = northwest | northeast | southwest | southeast
+
+// Returns the smallest square that holds the points, centered on them. A lone place gets side 1.
+pub fn Square.around(points: [Vector]) -> Square {
+  require not points.is_empty()
+
+  var low = points[0], high = points[0]
+  for point in points {
+    low = Vector { x: min(low.x, point.x), y: min(low.y, point.y) }
+    high = Vector { x: max(high.x, point.x), y: max(high.y, point.y) }
+  }
+
+  extent = high.minus(low)
+  side = if extent == vector.zero { 1.0 } else { max(extent.x, extent.y) }
+  margin = Vector { x: side - extent.x, y: side - extent.y }.times(0.5)
+  Square {
+    left: low.x - margin.x,
+    right: high.x + margin.x,
+    bottom: low.y - margin.y,
+    top: high.y + margin.y,
+  }
+}
+
+// Rounding can make one side a little longer, and the longer one is the safer to test.
+pub fn Square.side(self) -> F64 { max(@right - @left, @top - @bottom) }
+
+pub fn Square.middle(self) -> Vector {
+  Vector { x: (@left + @right) / 2.0, y: (@bottom + @top) / 2.0 }
+}
+
+// Returns false once there's no F64 left between two opposite edges.
+pub fn Square.can_divide(self) -> Bool {
+  middle = @middle()
+  @left < middle.x < @right and @bottom < middle.y < @top
+}
+
+// A point on a dividing line goes to the east or the north of it.
+pub fn Square.quadrant_of(self, point: Vector) -> Quadrant {
+  middle = @middle()
+  if point.y >= middle.y {
+    if point.x >= middle.x { :northeast } else { :northwest }
+  } else {
+    if point.x >= middle.x { :southeast } else { :southwest }
+  }
+}
+
+pub fn Square.quarter(self, quadrant: Quadrant) -> Square {
+  middle = @middle()
+  match quadrant {
+    :northwest => Square { ..self, right: middle.x, bottom: middle.y }
+    :northeast => Square { ..self, left: middle.x, bottom: middle.y }
+    :southwest => Square { ..self, right: middle.x, top: middle.y }
+    :southeast => Square { ..self, left: middle.x, top: middle.y }
+  }
+}

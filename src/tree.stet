@@ -1,0 +1,49 @@
+// The Barnes-Hut tree: a square around all the stars, quartered until each star has its own.
+import ./gravity { PointMass, Star, StarId, Stars }
+import ./square { Quadrant, Square }
+
+// A square that has stars in it. A leaf has several only if no division could part them.
+pub type Node {
+  pub readonly square: Square,
+  pub readonly depth: Size,
+  pub readonly members: List<StarId>,
+  pub readonly combined: PointMass,
+  pub readonly children: List<Frozen<Node>>,
+}
+  // Dividing a square neither loses a star nor repeats one.
+  claim @children.is_empty() or every id: StarId {
+    @children.sum(child => child.members.count_of(id)) == @members.count_of(id)
+  }
+
+pub type Tree { pub readonly stars: Stars, pub readonly root: Frozen<Node> }
+  // The outermost square has each star once.
+  claim every id: StarId { @root.members.count_of(id) == Int(id < @stars.size) }
+
+pub fn Tree.new(take stars: Stars) -> Tree {
+  claim identical(result.stars, stars)
+
+  square = Square.around(stars.map(star => star.position()))
+  everyone: List<StarId> = List.filled_by(stars.size, id => id)
+  root = Frozen.of(build(stars, square, 0, everyone))
+  Tree { stars, root }
+}
+
+fn build(stars: [Star], square: Square, depth: Size, take members: List<StarId>) -> Node {
+  claim result.members == members
+
+  var children = List<Frozen<Node>>()
+  if square.can_divide() and not share_one_place(stars, members) {
+    for quadrant in Quadrant.all {
+      inside = members.filter(id => square.quadrant_of(stars[id].position()) == quadrant)
+      if not inside.is_empty() {
+        children.push(Frozen.of(build(stars, square.quarter(quadrant), depth + 1, inside)))
+      }
+    }
+  }
+
+  Node { square, depth, combined: gravity.combine(stars, members), members, children }
+}
+
+fn share_one_place(stars: [Star], members: [StarId]) -> Bool {
+  members.all(id => stars[id].position() == stars[members[0]].position())
+}
