@@ -1,0 +1,129 @@
+// The walk down the tree for one star: each decision to open a square or treat it as one mass.
+import ./gravity { Star, StarId }
+import ./tree { Node, Tree }
+
+// The opening threshold θ, from 0 to 2, counted in steps of 0.05.
+pub data Threshold { twentieths: Int } where 0 <= twentieths <= max_twentieths
+
+pub const max_twentieths = 40
+
+pub fn Threshold.value(self) -> F64 { F64(@twentieths) / 20.0 }
+
+// The test of size against distance. A step keeps the one that decided it, for the screen to show.
+pub data OpeningTest { side: F64, distance: F64, threshold: Threshold }
+
+// This is infinite for a star that sits on the center of mass, and so never passes.
+pub fn OpeningTest.ratio(self) -> F64 { @side / @distance }
+
+pub fn OpeningTest.passes(self) -> Bool { @ratio() < @threshold.value() }
+
+pub type Decision =
+  | open_own(OpeningTest)   // The square holds the chosen star, so the test can't save it.
+  | open_near(OpeningTest)  // The square failed the test.
+  | group(OpeningTest)
+  | alone(StarId)
+  | skip_self
+
+pub data Step { node: Frozen<Node>, decision: Decision }
+
+pub type Walk {
+  pub readonly tree: Frozen<Tree>,
+  pub readonly chosen: StarId,
+  pub readonly threshold: Threshold,
+  pub readonly steps: List<Step>,
+}
+  claim @chosen < @tree.stars.size
+
+  // Every other star contributes exactly once, and the chosen star never does.
+  claim every id: StarId {
+    times_counted(@steps, id) == Int(id < @tree.stars.size and id != @chosen)
+  }
+
+  // Each decision follows from the test for this star and this threshold.
+  claim every step in @steps {
+    is_justified(step, @tree.stars[@chosen], @chosen, @threshold)
+  }
+
+spec fn times_counted(steps: [Step], id: StarId) -> Int {
+  steps.sum(step => match step.decision {
+    :group(_) => step.node.members.count_of(id)
+    :alone(source) => Int(source == id)
+    :open_own(_) | :open_near(_) | :skip_self => 0
+  })
+}
+
+spec fn is_justified(step: Step, star: Star, chosen: StarId, threshold: Threshold) -> Bool {
+  side = step.node.square.side()
+  distance = star.position().distance_to(step.node.combined.position)
+  due = OpeningTest { side, distance, threshold }
+  is_far = side / distance < F64(threshold.twentieths) / 20.0
+  is_own = step.node.members.has(chosen)
+  match step.decision {
+    :group(shown) => identical(shown, due) and is_far and not is_own
+    :open_near(shown) => identical(shown, due) and not is_far and not is_own
+    :open_own(shown) => identical(shown, due) and is_own
+    :alone(_) | :skip_self => true
+  }
+}
+
+pub fn Walk.new(take tree: Frozen<Tree>, chosen: StarId, threshold: Threshold) -> Walk {
+  require chosen < tree.stars.size
+  claim identical(result.tree, tree) and result.chosen == chosen and result.threshold == threshold
+
+  var steps = List<Step>()
+  visit(tree.root, tree.stars[chosen], chosen, threshold, edit steps)
+  Walk { tree, chosen, threshold, steps }
+}
+
+pub fn Walk.star(self) -> Star { @tree.stars[@chosen] }
+
+fn visit(
+  node: Frozen<Node>,
+  star: Star,
+  chosen: StarId,
+  threshold: Threshold,
+  edit steps: List<Step>,
+) {
+  claim every id: StarId {
+    times_counted(steps, id)
+      == times_counted(old steps, id) + if id == chosen { 0 } else { node.members.count_of(id) }
+  }
+
+  claim if every step in old steps { is_justified(step, star, chosen, threshold) } {
+    every step in steps { is_justified(step, star, chosen, threshold) }
+  }
+
+  // A lone star is already one mass, so there's nothing to decide.
+  if node.members.size > 1 {
+    decision = decide(node.value, star, chosen, threshold)
+    steps.push(Step { node, decision })
+    if decision is :group(_) { return }
+  }
+
+  if node.children.is_empty() {
+    for id in node.members {
+      steps.push(Step { node, decision: if id == chosen { :skip_self } else { :alone(id) } })
+    }
+  } else {
+    for at, child in node.children {
+      invariant every id: StarId {
+        times_counted(steps, id)
+          == times_counted(old steps, id)
+            + if id == chosen {
+              0
+            } else {
+              node.children[..at].sum(done => done.members.count_of(id))
+            }
+      }
+
+      visit(child, star, chosen, threshold, edit steps)
+    }
+  }
+}
+
+fn decide(node: Node, star: Star, chosen: StarId, threshold: Threshold) -> Decision {
+  distance = star.position().distance_to(node.combined.position)
+  opening = OpeningTest { side: node.square.side(), distance, threshold }
+  if node.members.has(chosen) { return :open_own(opening) }
+  if opening.passes() { :group(opening) } else { :open_near(opening) }
+}
