@@ -1,0 +1,70 @@
+import ./gravity { StarId, Stars }
+import ./samples
+import ./tree { Tree }
+import ./walk { Threshold }
+
+fn ledger_of(stars: Stars, chosen: StarId, twentieths: Int) -> Ledger {
+  Ledger.new(Walk.new(Frozen.of(Tree.new(stars)), chosen, Threshold { twentieths }))
+}
+
+// Newton's law as a textbook writes it, using nothing of the program's.
+fn direct_sum(stars: [Star], chosen: StarId) -> Vector {
+  var x = 0.0, y = 0.0
+  for other in stars {
+    dx = other.x - stars[chosen].x
+    dy = other.y - stars[chosen].y
+    if dx != 0.0 or dy != 0.0 {
+      strength = stars[chosen].mass * other.mass / (dx * dx + dy * dy).pow(1.5)
+      x += strength * dx
+      y += strength * dy
+    }
+  }
+
+  Vector { x, y }
+}
+
+test "a group's error, worked out by hand" {
+  // Two stars of mass 1 at distances 6 and 8 become a mass of 2 at distance 7.
+  ledger = ledger_of(samples.at([(0.0, 0.0), (6.0, 0.0), (8.0, 0.0)]), 0, 20)
+  group = ledger.entries[ledger.worst[0]].added
+  expect group.used.x.is_near(2.0 / 49.0, 1e-15)
+  expect group.exact.x.is_near(1.0 / 36.0 + 1.0 / 64.0, 1e-15)
+  expect group.error.x.is_near(-0.00258645, 1e-8)
+  expect group.share(group.error) is some(share) and share.is_near(0.059592, 1e-6)
+  expect (ledger.total.pulls(), ledger.total.tests, ledger.total.saved()) == (1, 2, 0.5)
+}
+
+test "the totals match the direct sum" (grid: samples.GridStars, pick: u8, at: Threshold) {
+  stars = samples.from_grid(grid)
+  chosen = Int(pick) % stars.size
+  ledger = ledger_of(stars, chosen, at.twentieths)
+  total = ledger.total
+  direct = direct_sum(stars, chosen)
+  expect total.stars == stars.size - 1
+  expect total.exact.distance_to(direct) < 1e-6
+  expect total.used.minus(total.error).distance_to(direct) < 1e-6
+  expect ledger.entries.last()?.so_far == total and total_of(ledger.walk) == total
+}
+
+test "the worst list has every group, largest error first" (grid: samples.GridStars) {
+  ledger = ledger_of(samples.from_grid(grid), 0, 20)
+  expect Set.of(ledger.worst).size == ledger.total.groups
+  expect ledger.worst.all(at => ledger.walk.steps[at].decision is :group(_))
+  expect ledger.worst.map(at => ledger.entries[at].added.error.length()).reversed().is_sorted()
+}
+
+test "at a threshold of 0 nothing is saved and nothing is lost" (grid: samples.GridStars) {
+  total = ledger_of(samples.from_grid(grid), 0, 0).total
+  expect total.saved() == 0.0 and total.error == vector.zero and total.used == total.exact
+}
+
+test "forces are finite for any stars that can be loaded" (stars: Stars, at: Threshold) {
+  total = ledger_of(stars, 0, at.twentieths).total
+  expect total.used.length().is_finite() and total.exact.length().is_finite()
+}
+
+test "an error has no share of pulls that cancel" {
+  ring = samples.at([(0.3, 0.0), (0.1, 0.0), (0.5, 0.0)])
+  total = ledger_of(ring, 0, 10).total
+  expect total.share(total.error) is none
+}
