@@ -1,0 +1,53 @@
+// Numbers as the screen shows them.
+
+// Shows four significant digits, in ten columns at most, so a three-digit exponent gets three.
+pub fn quantity(value: F64) -> Text {
+  require value.is_finite()
+
+  if value == 0.0 { return "0" }
+  (mantissa, power) = scientific(value, 3)
+  if -3 <= power <= 3 { return value.to_fixed(3 - power) }
+  if power.abs() < 100 { return "{mantissa}e{power}" }
+  (short_mantissa, short_power) = scientific(value, 2)
+  "{short_mantissa}e{short_power}"
+}
+
+// Returns a rounded mantissa from 1 to just under 10, and its power of ten.
+fn scientific(value: F64, places: Size) -> (Text, Int) {
+  (digits, exponent) = value.decimal_digits() else panic("the value is finite")
+  extra_digits = "{digits.abs()}".size - 1
+  mantissa = F64.from_decimal(digits, -extra_digits).round_to(places)
+  if mantissa.abs() < 10.0 { return (mantissa.to_fixed(places), exponent + extra_digits) }
+  ((mantissa / 10.0).to_fixed(places), exponent + extra_digits + 1)
+}
+
+// Shows a share as a percentage. One that's above 0 never reads as 0.
+pub fn percent(share: F64?) -> Text {
+  value = 100.0 * (share else return "n/a")
+  if value == 0.0 { return "0%" }
+  if value < 0.001 { return "<0.001%" }
+  if value > 9999.0 { return ">9999%" }
+  places = if value < 0.1 { 3 } else if value < 10.0 { 2 } else if value < 100.0 { 1 } else { 0 }
+  "{value.to_fixed(places)}%"
+}
+
+// Cuts the digits off, and doesn't round them. So a number that's below a limit of that many places
+// also reads as below it, where 0.4999 would round to 0.500.
+pub fn rounded_down(value: F64, places: Size) -> Text {
+  require value >= 0.0, value.is_finite()
+
+  digits = value.without_exponent()
+  (whole, fraction) = digits.cut('.')
+  "{whole}.{(fraction else "").first_bytes(places).pad_end(places, '0')}"
+}
+
+// Shows a square's side over its distance, to be read against the threshold.
+pub fn ratio(value: F64) -> Text {
+  if value < 1000.0 {
+    rounded_down(value, 3)
+  } else if value.is_finite() {
+    quantity(value)
+  } else {
+    "∞"
+  }
+}
