@@ -1,0 +1,151 @@
+// Draws the plane in terminal cells: braille dots for stars, and box lines for squares.
+import extra/tui { Color, Frame, Style }
+import ./camera { Camera }
+import ./square { Square }
+import ./vector { Vector }
+
+pub const sky: Color = :numbered(16)
+const line_color: Color = :numbered(242)
+
+// A cell's lines are a set of these arms, which indexes the glyphs below.
+const north: u8 = 1
+const east: u8 = 2
+const south: u8 = 4
+const west: u8 = 8
+const thin_glyphs = " ╵╶└╷│┌├╴┘─┴┐┤┬┼".char_list()
+const heavy_glyphs = " ╹╺┗╻┃┏┣╸┛━┻┓┫┳╋".char_list()
+
+// The bit for each dot of a braille character, by row and then column.
+const dot_bits: [[u8; 2]; 4] = [[0x01, 0x08], [0x02, 0x10], [0x04, 0x20], [0x40, 0x80]]
+
+// A cell shows the first of these that it has: a mark, heavy lines, dots, thin lines.
+data Cell {
+  mark: Char? = none,
+  mark_color: Color = :usual,
+  heavy: u8 = 0,
+  dots: u8 = 0,
+  dot_color: Color = :usual,
+  thin: u8 = 0,
+  background: Color = sky,
+}
+
+pub const highlight: Color = :numbered(220)
+
+type Weight = thin | heavy
+
+// Places the plane on a grid of cells, each of which is twice as tall as it's wide.
+pub data Projection { camera: Camera, columns: Size, rows: Size }
+
+// Returns how many rows a length covers.
+fn Projection.in_rows(self, length: F64) -> F64 {
+  length / @camera.span * F64(max(min(@rows - 1, (@columns - 1) / 2), 1))
+}
+
+// Returns a column and a row, with fractions.
+fn Projection.locate(self, point: Vector) -> (F64, F64) {
+  offset = point.minus(@camera.middle)
+  (F64(@columns) / 2.0 + 2.0 * @in_rows(offset.x), F64(@rows) / 2.0 - @in_rows(offset.y))
+}
+
+// A point that's out of sight gets a cell just beyond the edge.
+fn Projection.cell_of(self, point: Vector) -> (Int, Int) {
+  (column, row) = @locate(point)
+  (column.floor().to_int_clamped(-1, @columns), row.floor().to_int_clamped(-1, @rows))
+}
+
+// Returns the left column, the top row, the right column and the bottom row.
+fn Projection.cells_of(self, square: Square) -> (Int, Int, Int, Int) {
+  (left, top) = @cell_of(Vector { x: square.left, y: square.top })
+  (right, bottom) = @cell_of(Vector { x: square.right, y: square.bottom })
+  (left, top, right, bottom)
+}
+
+pub type Plot { projection: Projection, cells: List<Cell> }
+
+pub fn Plot.new(projection: Projection) -> Plot {
+  Plot { projection, cells: List.filled(projection.columns * projection.rows, Cell {}) }
+}
+
+fn Plot.change(edit self, column: Int, row: Int, apply: fn(edit Cell)) {
+  if 0 <= column < @projection.columns and 0 <= row < @projection.rows {
+    apply(edit @cells[row * @projection.columns + column])
+  }
+}
+
+// Returns true if the square is large enough that lines across it would leave room for its stars.
+pub fn Plot.resolves(self, square: Square) -> Bool { @projection.in_rows(square.side()) >= 3.0 }
+
+// A cell has one color, which is that of its latest dot.
+pub fn Plot.dot(edit self, point: Vector, color: Color) {
+  (x, y) = @projection.locate(point)
+  (column, row) = @projection.cell_of(point)
+  across = (2.0 * (x - x.floor())).to_int_clamped(0, 1)
+  down = (4.0 * (y - y.floor())).to_int_clamped(0, 3)
+  @change(column, row, cell => {
+    cell.dots |= dot_bits[down][across]
+    cell.dot_color = color
+  })
+}
+
+pub fn Plot.mark(edit self, point: Vector, mark: Char, color: Color) {
+  (column, row) = @projection.cell_of(point)
+  @change(column, row, cell => {
+    cell.mark = mark
+    cell.mark_color = color
+  })
+}
+
+pub fn Plot.outline(edit self, square: Square) { @border(square, :thin) }
+
+pub fn Plot.emphasize(edit self, square: Square) { @border(square, :heavy) }
+
+// Draws the cross that quarters a square.
+pub fn Plot.divide(edit self, square: Square) {
+  if not @resolves(square) { return }
+  (left, top, right, bottom) = @projection.cells_of(square)
+  (column, row) = @projection.cell_of(square.middle())
+  @line_across(row, left, right, :thin)
+  @line_down(column, top, bottom, :thin)
+}
+
+fn Plot.border(edit self, square: Square, weight: Weight) {
+  (left, top, right, bottom) = @projection.cells_of(square)
+  for row in [top, bottom] { @line_across(row, left, right, weight) }
+  for column in [left, right] { @line_down(column, top, bottom, weight) }
+}
+
+fn Plot.line_across(edit self, row: Int, left: Int, right: Int, weight: Weight) {
+  for column in left..right {
+    @add_arm(column, row, east, weight)
+    @add_arm(column + 1, row, west, weight)
+  }
+}
+
+fn Plot.line_down(edit self, column: Int, top: Int, bottom: Int, weight: Weight) {
+  for row in top..bottom {
+    @add_arm(column, row, south, weight)
+    @add_arm(column, row + 1, north, weight)
+  }
+}
+
+fn Plot.add_arm(edit self, column: Int, row: Int, arm: u8, weight: Weight) {
+  @change(column, row, cell => match weight {
+    :thin => cell.thin |= arm
+    :heavy => cell.heavy |= arm
+  })
+}
+
+pub fn Plot.paint(self, edit frame: Frame) {
+  for at, cell in @cells {
+    (glyph, color) = cell.appearance()
+    style = Style { color, background: cell.background, bold: cell.mark is not none }
+    frame.put(at % @projection.columns, at / @projection.columns, "{glyph}", style)
+  }
+}
+
+fn Cell.appearance(self) -> (Char, Color) {
+  if @mark is some(mark) { return (mark, @mark_color) }
+  if @heavy != 0 { return (heavy_glyphs[@heavy], highlight) }
+  if @dots == 0 { return (thin_glyphs[@thin], line_color) }
+  (Char.of(0x2800 + u32(@dots)) else panic("braille has all 256 patterns"), @dot_color)
+}
