@@ -47,3 +47,26 @@ fn build(stars: [Star], square: Square, depth: Size, take members: List<StarId>)
 fn share_one_place(stars: [Star], members: [StarId]) -> Bool {
   members.all(id => stars[id].position() == stars[members[0]].position())
 }
+
+// The squares at one depth. `settled` counts the stars whose squares aren't divided any further.
+pub data Level { side: F64, squares: Size = 0, settled: Size = 0 }
+
+// Returns the levels from the outermost square down.
+pub fn Tree.levels(self) -> List<Level> {
+  var levels = List<Level>()
+  @root.each_down_to(Size.largest(), node => {
+    if node.depth == levels.size { levels.push(Level { side: node.square.side() }) }
+    levels[node.depth].squares += 1
+    if node.children.is_empty() { levels[node.depth].settled += node.members.size }
+  })
+
+  levels
+}
+
+// Calls `visit` on this square and those inside it, parents first, as far as `depth`.
+pub fn Node.each_down_to(self, depth: Size, visit: fn(Node)) {
+  visit(self)
+  if @depth < depth {
+    for child in @children { child.each_down_to(depth, visit) }
+  }
+}

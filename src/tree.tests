@@ -52,3 +52,9 @@ test "the closest pair in the widest field is divided as far as numbers allow" {
   stars = samples.at([(1e-50, 1e-50), (1e-50.nextafter(1.0), 1e-50), (1e50, 1e50)])
   check_node(stars, Tree.new(stars).root.value)
 }
+
+test "levels count their squares, and the stars that stop there" {
+  tree = Tree.new(samples.at([(0.0, 0.0), (3.0, 3.0), (4.0, 4.0), (2.0, 2.0)]))
+  expect tree.levels().map(level => (level.side, level.squares, level.settled))
+    == [(4.0, 1, 0), (2.0, 2, 1), (1.0, 2, 1), (0.5, 2, 2)]
+}
