@@ -1,23 +1,62 @@
 // What the student is looking at, and what she can do to it. This knows nothing about the screen.
+import ./ledger { Ledger }
 import ./scatter { Recipe }
 import ./tree { Level, Tree }
+import ./walk { Threshold, Walk }
+
+pub table Stage | title: Str {
+  dividing      | "Tree"
+  walking       | "Walk"
+}
+
+const first_threshold = Threshold { twentieths: 10 }
 
 // The state is copied for each key, so its large parts are Frozen.
 pub type App {
   pub readonly recipe: Recipe,
-  pub readonly tree: Frozen<Tree>,
   pub readonly levels: List<Level>,
+  pub readonly ledger: Frozen<Ledger>,
+  pub readonly stage: Stage = :dividing,
+  // Each stage keeps its own position.
   pub readonly level: Size = 0,
+  pub readonly step: Size = 0,
 }
 
 pub fn App.new(recipe: Recipe) -> App {
   tree = Frozen.of(Tree.new(scatter.generate(recipe)))
-  App { recipe, levels: tree.levels(), tree }
+  ledger = Frozen.of(Ledger.new(Walk.new(tree, 0, first_threshold)))
+  App { recipe, levels: tree.levels(), ledger }
 }
 
-// Stops at either end.
-pub fn App.go_to(edit self, position: Int) { @level = position.clamp(0, @levels.size - 1) }
+pub fn App.walk(self) -> read Walk { @ledger.walk }
 
-pub fn App.forward(edit self) { @go_to(@level + 1) }
+pub fn App.tree(self) -> read Tree { @walk().tree.value }
 
-pub fn App.back(edit self) { @go_to(@level - 1) }
+pub fn App.open(edit self, stage: Stage) { @stage = stage }
+
+fn App.position(self) -> Size {
+  match @stage {
+    :dividing => @level
+    :walking => @step
+  }
+}
+
+fn App.last_position(self) -> Size {
+  match @stage {
+    :dividing => @levels.size - 1
+    :walking => @walk().steps.size - 1
+  }
+}
+
+// Stops at either end of the stage.
+pub fn App.go_to(edit self, wanted: Int) {
+  position = wanted.clamp(0, @last_position())
+  match @stage {
+    :dividing => @level = position
+    :walking => @step = position
+  }
+}
+
+pub fn App.forward(edit self) { @go_to(@position() + 1) }
+
+pub fn App.back(edit self) { @go_to(@position() - 1) }

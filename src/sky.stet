@@ -9,7 +9,7 @@ const waiting_color: Color = :numbered(255)
 const alone_color: Color = :numbered(83)
 
 pub fn show(app: App) {
-  field = app.tree.root.square
+  field = app.tree().root.square
   camera = Camera.on(field.middle(), field, 0)
   ui.panel(title(app), width: :fill, height: :fill, border_style: Style { dim: true }, () => {
     ui.canvas((edit frame) => {
@@ -37,11 +37,11 @@ fn legend(entries: [(Str, Color)]) {
 }
 
 fn draw_levels(edit plot: Plot, app: App) {
-  app.tree.root.each_down_to(app.level, node => {
+  app.tree().root.each_down_to(app.level, node => {
     is_settled = node.children.is_empty()
     if is_settled or node.depth == app.level {
       color = if is_settled { alone_color } else { waiting_color }
-      for id in node.members { plot.dot(app.tree.stars[id].position(), color) }
+      for id in node.members { plot.dot(app.tree().stars[id].position(), color) }
     } else {
       plot.divide(node.square)
     }

@@ -33,10 +33,11 @@ pub fn show(edit app: App) {
 }
 
 fn explanation(app: App) -> Text {
-  count = app.tree.stars.size
+  count = app.tree().stars.size
   sharing = count - app.levels[..=app.level].sum(level => level.settled)
   if sharing == 0 {
-    "The tree is finished. Each square knows the whole mass of its stars, and their center of mass."
+    "The tree is finished. Each square knows the whole mass of its stars, and their center of mass. "
+      + "Press 2 to walk it."
   } else if app.level == 0 {
     "One square holds all {count.with_commas()} stars. Press Space to cut it into four."
   } else {

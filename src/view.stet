@@ -1,20 +1,45 @@
 // How the screen is laid out, and what each key does.
 import extra/term_ui as ui
-import ./app { App }
+import extra/tui { Run, Style }
+import ./app { App, Stage }
 import ./sky
 import ./tree_pane
+import ./walk_pane
 import ./widgets
 
 // This runs again after every key or timer, so it changes the state only inside handlers.
 pub fn show(edit app: App) {
+  header(app)
   ui.row(height: :fill, gap: 1, () => {
     sky.show(app)
-    ui.column(width: :fixed(widgets.pane_width), () => tree_pane.show(edit app))
+    ui.column(width: :fixed(widgets.pane_width), () => match app.stage {
+      :dividing => tree_pane.show(edit app)
+      :walking => walk_pane.show(edit app)
+    })
   })
 
   ui.key_help()
 
   if ui.is_pressed(:char(' '), help: "step") or ui.is_pressed(:right) { app.forward() }
   if ui.is_pressed(:left, help: "back") or ui.is_pressed(:backspace) { app.back() }
+  for stage in Stage.all {
+    if ui.is_pressed(:char(key_of(stage))) { app.open(stage) }
+  }
+
   if ui.is_pressed(:char('q'), help: "quit") { ui.quit() }
+}
+
+fn key_of(stage: Stage) -> Char { Char('1' + u8(Int(stage))) }
+
+fn header(app: App) {
+  tabs = Stage.all.map(stage => Run {
+    text: " {key_of(stage)} {stage.title} ",
+    style: Style { reverse: stage == app.stage, bold: stage == app.stage },
+  })
+
+  ui.row(() => {
+    ui.styled_text(tabs, wraps: false)
+    ui.spacer()
+    ui.label("star {app.walk().chosen + 1}  θ = {app.walk().threshold.value().to_fixed(2)}")
+  })
 }

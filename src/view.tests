@@ -25,3 +25,42 @@ test "each step divides the stars one level further" {
   expect screen.press(left_key.repeat(3)) == whole
   expect screen.press(end_key).contains("The tree is finished")
 }
+
+test "the walk ends with every other star counted" {
+  var screen = Screen(App(clumps))
+  first = screen.press("2")
+  expect first.contains("Step 1 of") and first.contains("Open it: it holds the chosen star")
+  expect first.contains("So far 0 of 199 in 0 pulls")
+  expect screen.press(end_key).contains("So far 199 of 199")
+}
+
+// Returns the number that follows `label`.
+fn number_after(text: Str, label: Str) -> F64 {
+  (_, some(rest)) = text.cut_text(label) else panic("{label} isn't on the screen")
+  word = rest.words().first() else panic("nothing follows {label}")
+  word.trim_chars(ascii_set(",:")).to_float() else panic("{word} isn't a number")
+}
+
+test "a square is one mass just when the test on the screen passes, unless it's the star's own" {
+  var screen = Screen(App(Recipe { ..clumps, shape: each(scatter.Shape.all) })), groups = 0
+  var text = screen.press("2")
+  for _ in screen.app.walk().steps {
+    is_group = text.contains("treat it as one mass")
+    groups += Int(is_group)
+    if text.contains("s/d = ") {
+      ratio = number_after(text, "s/d = ")
+      expect (number_after(text, " s = ") / number_after(text, ", d = ")).is_near(
+        ratio,
+        0.002 * (1.0 + ratio),
+      )
+      expect text.contains(": passes") == (ratio < number_after(text, "θ = "))
+      expect is_group == (text.contains(": passes") and not text.contains("holds the chosen star"))
+    } else {
+      expect not is_group
+    }
+
+    text = screen.press(" ")
+  }
+
+  expect groups > 0 and groups == screen.app.ledger.total.groups
+}

@@ -24,6 +24,14 @@ pub type Decision =
   | alone(StarId)
   | skip_self
 
+// Returns none for a single star, which isn't tested.
+pub fn Decision.opening(self) -> OpeningTest? {
+  match self {
+    :open_own(opening) | :open_near(opening) | :group(opening) => opening
+    :alone(_) | :skip_self => none
+  }
+}
+
 pub data Step { node: Frozen<Node>, decision: Decision }
 
 pub type Walk {
