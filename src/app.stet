@@ -1,4 +1,5 @@
 // What the student is looking at, and what she can do to it. This knows nothing about the screen.
+import ./camera { Camera }
 import ./ledger { Ledger }
 import ./scatter { Recipe }
 import ./tree { Level, Tree }
@@ -20,6 +21,8 @@ pub type App {
   // Each stage keeps its own position.
   pub readonly level: Size = 0,
   pub readonly step: Size = 0,
+  // This is none while the map follows the steps by itself.
+  pub readonly fixed_zoom: Size? = none,
 }
 
 pub fn App.new(recipe: Recipe) -> App {
@@ -60,3 +63,32 @@ pub fn App.go_to(edit self, wanted: Int) {
 pub fn App.forward(edit self) { @go_to(@position() + 1) }
 
 pub fn App.back(edit self) { @go_to(@position() - 1) }
+
+// How many levels of squares the map can show at once.
+const levels_in_view = 3
+
+// The chosen star is always in view.
+pub fn App.camera(self) -> Camera {
+  target = @walk().star().position()
+  field = @tree().root.square
+  if @fixed_zoom is some(zoom) { return Camera.on(target, field, zoom) }
+
+  match @stage {
+    :dividing => {
+      // Once the chosen star is settled, the divisions are all elsewhere.
+      zoom = if @level <= @walk().own_depth() { max(@level - levels_in_view, 0) } else { 0 }
+      Camera.on(target, field, zoom)
+    }
+    :walking => {
+      node = @walk().steps[@step].node
+      Camera.framing(target, node.square, field, max(node.depth - 2, 0))
+    }
+  }
+}
+
+// Stops at the whole field, and just past the smallest square.
+pub fn App.zoom_by(edit self, change: i8) {
+  @fixed_zoom = (@camera().zoom + change).clamp(0, @levels.size)
+}
+
+pub fn App.follow(edit self) { @fixed_zoom = none }

@@ -95,6 +95,33 @@ pub fn Plot.mark(edit self, point: Vector, mark: Char, color: Color) {
   })
 }
 
+// Draws a dotted line, through the cells that have no dots yet.
+pub fn Plot.connect(edit self, from: Vector, to: Vector) {
+  offset = to.minus(from)
+
+  // `from` is in sight, so the line has left the plot after this many rows.
+  length = @projection.in_rows(offset.length())
+  visible = min(length, F64(@projection.columns + @projection.rows))
+  for at in 1..(visible * 2.0).to_int_clamped() {
+    point = from.plus(offset.times(F64(at) / 2.0 / length))
+    (column, row) = @projection.cell_of(point)
+    var is_free = false
+    @change(column, row, cell => is_free = cell.dots == 0)
+    if is_free { @dot(point, highlight) }
+  }
+}
+
+// Colors the background inside a square's lines, or the middle cell of one too small to have any.
+pub fn Plot.shade(edit self, square: Square, color: Color) {
+  (left, top, right, bottom) = @projection.cells_of(square)
+  for row in top + 1..bottom {
+    for column in left + 1..right { @change(column, row, cell => cell.background = color) }
+  }
+
+  (column, row) = @projection.cell_of(square.middle())
+  @change(column, row, cell => cell.background = color)
+}
+
 pub fn Plot.outline(edit self, square: Square) { @border(square, :thin) }
 
 pub fn Plot.emphasize(edit self, square: Square) { @border(square, :heavy) }

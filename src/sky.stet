@@ -2,34 +2,56 @@
 import extra/term_ui as ui
 import extra/tui { Color, Style }
 import ./app { App }
-import ./camera { Camera }
-import ./plot { Plot, Projection }
+import ./plot { Plot, Projection, highlight }
+import ./walk { Step }
 
 const waiting_color: Color = :numbered(255)
 const alone_color: Color = :numbered(83)
+const group_color: Color = :numbered(81)
+const group_shade: Color = :numbered(17)
+const chosen_color: Color = :numbered(207)
 
 pub fn show(app: App) {
-  field = app.tree().root.square
-  camera = Camera.on(field.middle(), field, 0)
-  ui.panel(title(app), width: :fill, height: :fill, border_style: Style { dim: true }, () => {
-    ui.canvas((edit frame) => {
-      var plot = Plot.new(Projection { camera, columns: frame.columns, rows: frame.rows })
-      plot.outline(field)
-      draw_levels(edit plot, app)
-      plot.paint(edit frame)
-    })
+  camera = app.camera()
+  ui.panel(
+    title(app, camera.zoom),
+    width: :fill,
+    height: :fill,
+    border_style: Style { dim: true },
+    () => {
+      ui.canvas((edit frame) => {
+        var plot = Plot.new(Projection { camera, columns: frame.columns, rows: frame.rows })
+        plot.outline(app.tree().root.square)
+        match app.stage {
+          :dividing => draw_levels(edit plot, app)
+          :walking => draw_walk(edit plot, app)
+        }
 
-    legend([("⠪ sharing", waiting_color), ("⠪ settled", alone_color)])
-  })
+        plot.mark(app.walk().star().position(), '@', chosen_color)
+        plot.paint(edit frame)
+      })
+
+      match app.stage {
+        :dividing => legend([("⠪ sharing", waiting_color), ("⠪ settled", alone_color)])
+        :walking =>
+          legend([("⠪ to do", waiting_color), ("⠪ alone", alone_color), ("⠪ grouped", group_color)])
+      }
+    },
+  )
 }
 
-fn title(app: App) -> Text { "{app.recipe.shape.name}, seed {app.recipe.seed}" }
+fn title(app: App, zoom: Size) -> Text {
+  source = "{app.recipe.shape.name}, seed {app.recipe.seed}"
+  if zoom == 0 and app.fixed_zoom is none { return source }
+  scale = if zoom <= 10 { "{1 << zoom}" } else { "2^{zoom}" }
+  "×{scale}{if app.fixed_zoom is none { "" } else { " fixed" }} · {source}"
+}
 
 fn legend(entries: [(Str, Color)]) {
   ui.canvas(height: :fixed(1), (edit frame) => {
     frame.put(0, 0, " ".repeat(frame.columns), Style { background: plot.sky })
     var column = 0
-    for (text, color) in entries {
+    for (text, color) in [("@ star", chosen_color)] + entries {
       frame.put(column, 0, text, Style { color, background: plot.sky })
       column += text.char_count() + 1
     }
@@ -46,4 +68,32 @@ fn draw_levels(edit plot: Plot, app: App) {
       plot.divide(node.square)
     }
   })
+}
+
+fn draw_walk(edit plot: Plot, app: App) {
+  steps = app.walk().steps
+  for star in app.tree().stars { plot.dot(star.position(), waiting_color) }
+  for step in steps[..=app.step] { draw_step(edit plot, app, step) }
+  point_out(edit plot, app, steps[app.step], '+')
+}
+
+fn draw_step(edit plot: Plot, app: App, step: Step) {
+  match step.decision {
+    :open_own(_) | :open_near(_) => if not step.node.children.is_empty() {
+      plot.divide(step.node.square)
+    }
+    :group(_) => {
+      plot.shade(step.node.square, group_shade)
+      for id in step.node.members { plot.dot(app.tree().stars[id].position(), group_color) }
+    }
+    :alone(id) => plot.dot(app.tree().stars[id].position(), alone_color)
+    :skip_self => {}
+  }
+}
+
+// Shows a step's s as a heavy square, and its d as a line to a mark at the center of mass.
+fn point_out(edit plot: Plot, app: App, step: Step, mark: Char) {
+  plot.emphasize(step.node.square)
+  plot.connect(app.walk().star().position(), step.node.combined.position)
+  plot.mark(step.node.combined.position, mark, highlight)
 }

@@ -26,6 +26,9 @@ pub fn show(edit app: App) {
     if ui.is_pressed(:char(key_of(stage))) { app.open(stage) }
   }
 
+  if ui.is_pressed(:char('z')) { app.zoom_by(1) }
+  if ui.is_pressed(:char('x')) { app.zoom_by(-1) }
+  if ui.is_pressed(:char('c')) { app.follow() }
   if ui.is_pressed(:char('q'), help: "quit") { ui.quit() }
 }
 

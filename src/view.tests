@@ -64,3 +64,34 @@ test "a square is one mass just when the test on the screen passes, unless it's 
 
   expect groups > 0 and groups == screen.app.ledger.total.groups
 }
+
+// Returns the part of the screen that the map takes, without its title and its legend.
+fn map_of(text: Str) -> Text {
+  text.lines()[2..21]
+    .map(line => line.char_list().first_items(38).map(char => "{char}").join(""))
+    .join("\n")
+}
+
+test "the map follows the walk, and never loses the chosen star" {
+  var screen = Screen(App(Recipe { ..clumps, shape: each(scatter.Shape.all) })), deepest = 0
+  var text = screen.press("2")
+  for _ in screen.app.walk().steps {
+    expect map_of(text).contains("@")
+    deepest = max(deepest, screen.app.camera().zoom)
+    text = screen.press(" ")
+  }
+
+  expect deepest > 0
+}
+
+test "a square that's being tested is pointed out" {
+  map = map_of(Screen(App(clumps)).press("2   "))
+  expect map.contains("┏") and map.contains("┛") and map.contains("+")
+}
+
+test "a zoom that's set by hand stays until it's cleared" {
+  var screen = Screen(App(clumps))
+  following = screen.press("2")
+  expect screen.press("zzzx ").contains("×4 fixed")
+  expect screen.press("c{left_key}") == following
+}

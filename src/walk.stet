@@ -85,6 +85,13 @@ pub fn Walk.new(take tree: Frozen<Tree>, chosen: StarId, threshold: Threshold) -
 
 pub fn Walk.star(self) -> Star { @tree.stars[@chosen] }
 
+// Returns the depth of the smallest square that holds the chosen star.
+pub fn Walk.own_depth(self) -> Size {
+  own = @steps.first_where(step => step.decision is :skip_self)
+    else panic("every walk meets its star")
+  own.node.depth
+}
+
 fn visit(
   node: Frozen<Node>,
   star: Star,

@@ -12,6 +12,8 @@ const opened = Style { color: :yellow }
 const grouped = Style { color: :cyan }
 const alone = Style { color: :green }
 
+const symbols = "s is the side of the heavy square. d runs from the star @ to the center of mass +."
+
 pub fn show(edit app: App) {
   steps = app.walk().steps.size
   heading("Step {(app.step + 1).with_commas()} of {steps.with_commas()}")
@@ -28,11 +30,14 @@ fn explain(app: App, step: Step, added: Tally) {
       ui.label("Open it: it holds the chosen star.", style: opened)
       if opening.passes() {
         ui.text("It passes the test, but as one mass it would make the star pull on itself.")
+      } else {
+        ui.text(symbols, style: muted)
       }
     }
     :open_near(opening) => {
       show_test(step, opening)
       ui.label("Open it: too wide for its distance.", style: opened)
+      ui.text(symbols, style: muted)
     }
     :group(opening) => {
       show_test(step, opening)
@@ -103,7 +108,7 @@ fn step_list(edit app: App) {
     ]
     ui.label(
       cells[column],
-      style: if row <= app.step { style } else { muted },
+      style: if row < app.step { style } else if row == app.step { Style {} } else { muted },
       align: columns[column].align,
     )
   })
