@@ -2,6 +2,7 @@
 import ./camera { Camera }
 import ./ledger { Ledger }
 import ./scatter { Recipe }
+import ./study { Study }
 import ./tree { Level, Tree }
 import ./walk { Threshold, Walk }
 
@@ -12,11 +13,10 @@ pub table Stage | title: Str {
 
 const first_threshold = Threshold { twentieths: 10 }
 
-// The state is copied for each key, so its large parts are Frozen.
 pub type App {
   pub readonly recipe: Recipe,
   pub readonly levels: List<Level>,
-  pub readonly ledger: Frozen<Ledger>,
+  pub readonly study: Study,
   pub readonly stage: Stage = :dividing,
   // Each stage keeps its own position.
   pub readonly level: Size = 0,
@@ -27,11 +27,12 @@ pub type App {
 
 pub fn App.new(recipe: Recipe) -> App {
   tree = Frozen.of(Tree.new(scatter.generate(recipe)))
-  ledger = Frozen.of(Ledger.new(Walk.new(tree, 0, first_threshold)))
-  App { recipe, levels: tree.levels(), ledger }
+  App { recipe, levels: tree.levels(), study: Study.new(tree, 0, first_threshold) }
 }
 
-pub fn App.walk(self) -> read Walk { @ledger.walk }
+pub fn App.ledger(self) -> read Ledger { @study.ledger.value }
+
+pub fn App.walk(self) -> read Walk { @ledger().walk }
 
 pub fn App.tree(self) -> read Tree { @walk().tree.value }
 
@@ -63,6 +64,18 @@ pub fn App.go_to(edit self, wanted: Int) {
 pub fn App.forward(edit self) { @go_to(@position() + 1) }
 
 pub fn App.back(edit self) { @go_to(@position() - 1) }
+
+// Moves the threshold by some twentieths, unless that's out of its range. The walk stays on the
+// same square, so that its decision can be seen to change, or stays finished if it was.
+pub fn App.shift_threshold(edit self, change: i8) {
+  twentieths = @walk().threshold.twentieths + change
+  if not 0 <= twentieths <= walk.max_twentieths { return }
+
+  was_finished = @step == @walk().steps.size - 1
+  current = @walk().steps[@step]
+  @study.set_threshold(Threshold { twentieths })
+  @step = if was_finished { @walk().steps.size - 1 } else { @walk().counterpart_of(current) }
+}
 
 // How many levels of squares the map can show at once.
 const levels_in_view = 3

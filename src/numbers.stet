@@ -51,3 +51,6 @@ pub fn ratio(value: F64) -> Text {
     "∞"
   }
 }
+
+// Rounds down, since the method never saves all of the work.
+pub fn saving(share: F64) -> Text { "{rounded_down((100.0 * share).round_to(9), 1)}%" }

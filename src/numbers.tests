@@ -32,3 +32,7 @@ test "a ratio reads as below a threshold exactly when it is" {
     }
   }
 }
+
+test "savings" {
+  expect [0.0, 0.29, 0.99999].map(share => saving(share)) == ["0.0%", "29.0%", "99.9%"]
+}

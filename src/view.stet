@@ -2,6 +2,8 @@
 import extra/term_ui as ui
 import extra/tui { Run, Style }
 import ./app { App, Stage }
+import ./ledger { Tally }
+import ./numbers
 import ./sky
 import ./tree_pane
 import ./walk_pane
@@ -26,6 +28,8 @@ pub fn show(edit app: App) {
     if ui.is_pressed(:char(key_of(stage))) { app.open(stage) }
   }
 
+  if ui.is_pressed(:char('+')) or ui.is_pressed(:char('=')) { app.shift_threshold(1) }
+  if ui.is_pressed(:char('-')) { app.shift_threshold(-1) }
   if ui.is_pressed(:char('z')) { app.zoom_by(1) }
   if ui.is_pressed(:char('x')) { app.zoom_by(-1) }
   if ui.is_pressed(:char('c')) { app.follow() }
@@ -43,6 +47,10 @@ fn header(app: App) {
   ui.row(() => {
     ui.styled_text(tabs, wraps: false)
     ui.spacer()
-    ui.label("star {app.walk().chosen + 1}  θ = {app.walk().threshold.value().to_fixed(2)}")
+    ui.label("#{app.walk().chosen + 1}  θ = {app.walk().threshold}  {outcome(app.ledger().total)}")
   })
+}
+
+fn outcome(total: Tally) -> Text {
+  "saved {numbers.saving(total.saved())}  error {numbers.percent(total.share(total.error))}"
 }

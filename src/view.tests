@@ -62,7 +62,7 @@ test "a square is one mass just when the test on the screen passes, unless it's 
     text = screen.press(" ")
   }
 
-  expect groups > 0 and groups == screen.app.ledger.total.groups
+  expect groups > 0 and groups == screen.app.ledger().total.groups
 }
 
 // Returns the part of the screen that the map takes, without its title and its legend.
@@ -94,4 +94,20 @@ test "a zoom that's set by hand stays until it's cleared" {
   following = screen.press("2")
   expect screen.press("zzzx ").contains("×4 fixed")
   expect screen.press("c{left_key}") == following
+}
+
+test "changing the threshold changes the decision on the same square" {
+  var screen = Screen(App(clumps))
+  expect screen.press("2    ").contains("s/d = 0.448 < θ = 0.50: passes")
+  expect screen.press("--").contains("s/d = 0.448 ≥ θ = 0.40: fails")
+  expect screen.press("+").contains("s/d = 0.448 < θ = 0.45: passes")
+}
+
+test "the threshold stops at 0 and at 2, and a finished walk stays finished" {
+  var screen = Screen(App(clumps))
+  exact = screen.press("2{end_key}{"-".repeat(11)}")
+  expect exact.contains("θ = 0.00  saved 0.0%  error 0%")
+    and exact.contains("199 of 199 in 199 pulls")
+  loose = screen.press("+".repeat(41))
+  expect loose.contains("θ = 2.00") and loose.contains("199 of 199")
 }

@@ -9,6 +9,10 @@ pub const max_twentieths = 40
 
 pub fn Threshold.value(self) -> F64 { F64(@twentieths) / 20.0 }
 
+pub Threshold is Shown {
+  fn text(self) -> Text { @value().to_fixed(2) }
+}
+
 // The test of size against distance. A step keeps the one that decided it, for the screen to show.
 pub data OpeningTest { side: F64, distance: F64, threshold: Threshold }
 
@@ -90,6 +94,25 @@ pub fn Walk.own_depth(self) -> Size {
   own = @steps.first_where(step => step.decision is :skip_self)
     else panic("every walk meets its star")
   own.node.depth
+}
+
+// `other` is from this star's walk at another threshold. Returns the position of the step that's
+// about the same square or star here, or else of the group that has taken it in.
+pub fn Walk.counterpart_of(self, other: Step) -> Size {
+  found = match other.decision {
+    :alone(id) => @steps.find_where(step => match step.decision {
+      :group(_) => step.node.members.has(id)
+      else => step.decision == other.decision
+    })
+    :skip_self => @steps.find_where(step => step.decision is :skip_self)
+    :open_own(_) | :open_near(_) | :group(_) => @steps.find_last_where(step => {
+      step.decision.opening() is not none
+        and step.node.depth <= other.node.depth
+        and step.node.members.has(other.node.members[0])
+    })
+  }
+
+  found else panic("every walk starts at the root, and counts each star")
 }
 
 fn visit(

@@ -58,3 +58,19 @@ test "the contributors are all the other stars" (grid: samples.GridStars, pick: 
 
   expect counted.sorted() == List.filled_by(grid.size, id => id).filter(id => id != chosen)
 }
+
+test "a step's counterpart is itself or a group around it" (
+  grid: samples.GridStars,
+  a: Threshold,
+  b: Threshold,
+) {
+  stars = samples.from_grid(grid)
+  after = walk_of(stars, 0, b.twentieths)
+  for at, step in walk_of(stars, 0, a.twentieths).steps {
+    found = after.counterpart_of(step)
+    counterpart = after.steps[found]
+    expect a != b or found == at
+    expect counterpart.node == step.node or counterpart.decision is :group(_)
+    expect step.node.members.all(id => counterpart.node.members.has(id))
+  }
+}

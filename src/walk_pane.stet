@@ -17,10 +17,10 @@ const symbols = "s is the side of the heavy square. d runs from the star @ to th
 pub fn show(edit app: App) {
   steps = app.walk().steps.size
   heading("Step {(app.step + 1).with_commas()} of {steps.with_commas()}")
-  entry = app.ledger.entries[app.step]
+  entry = app.ledger().entries[app.step]
   ui.column(height: :fixed(8), () => explain(app, app.walk().steps[app.step], entry.added))
   step_list(edit app)
-  so_far(app.ledger.entries[app.step].so_far, app.ledger.total)
+  so_far(app.ledger().entries[app.step].so_far, app.ledger().total)
 }
 
 fn explain(app: App, step: Step, added: Tally) {
@@ -46,7 +46,7 @@ fn explain(app: App, step: Step, added: Tally) {
       force_row("one mass", added.used)
       force_row("exact", added.exact)
       force_row("error", added.error)
-      net = app.ledger.total.share(added.error)
+      net = app.ledger().total.share(added.error)
       ui.label("{percent(added.share(added.error))} of its pull, {percent(net)} of the net")
     }
     :alone(id) => {
@@ -72,8 +72,7 @@ fn show_test(step: Step, opening: OpeningTest) {
   count = step.node.members.size.with_commas()
   ui.label("{count} stars, s = {quantity(opening.side)}, d = {quantity(opening.distance)}")
   (sign, verdict) = if opening.passes() { ("<", "passes") } else { ("≥", "fails") }
-  threshold = opening.threshold.value().to_fixed(2)
-  comparison = "s/d = {numbers.ratio(opening.ratio())} {sign} θ = {threshold}: {verdict}"
+  comparison = "s/d = {numbers.ratio(opening.ratio())} {sign} θ = {opening.threshold}: {verdict}"
   ui.label(comparison, style: Style { bold: true })
 }
 
@@ -99,7 +98,7 @@ fn step_list(edit app: App) {
   selected = ui.table_list("steps", columns, app.walk().steps.size, app.step, (row, column) => {
     step = app.walk().steps[row]
     (name, style) = name_of(step.decision)
-    error = app.ledger.total.share(app.ledger.entries[row].added.error)
+    error = app.ledger().total.share(app.ledger().entries[row].added.error)
     cells = [
       " ".repeat(min(step.node.depth, max_indent)) + name,
       if step.decision.opening() is none { "" } else { step.node.members.size.with_commas() },
