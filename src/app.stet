@@ -9,6 +9,7 @@ import ./walk { Threshold, Walk }
 pub table Stage | title: Str {
   dividing      | "Tree"
   walking       | "Walk"
+  comparing     | "Threshold"
 }
 
 const first_threshold = Threshold { twentieths: 10 }
@@ -21,6 +22,7 @@ pub type App {
   // Each stage keeps its own position.
   pub readonly level: Size = 0,
   pub readonly step: Size = 0,
+  pub readonly rank: Size = 0,
   // This is none while the map follows the steps by itself.
   pub readonly fixed_zoom: Size? = none,
 }
@@ -42,6 +44,7 @@ fn App.position(self) -> Size {
   match @stage {
     :dividing => @level
     :walking => @step
+    :comparing => @rank
   }
 }
 
@@ -49,6 +52,7 @@ fn App.last_position(self) -> Size {
   match @stage {
     :dividing => @levels.size - 1
     :walking => @walk().steps.size - 1
+    :comparing => max(@ledger().worst.size - 1, 0)
   }
 }
 
@@ -58,6 +62,7 @@ pub fn App.go_to(edit self, wanted: Int) {
   match @stage {
     :dividing => @level = position
     :walking => @step = position
+    :comparing => @rank = position
   }
 }
 
@@ -75,6 +80,15 @@ pub fn App.shift_threshold(edit self, change: i8) {
   current = @walk().steps[@step]
   @study.set_threshold(Threshold { twentieths })
   @step = if was_finished { @walk().steps.size - 1 } else { @walk().counterpart_of(current) }
+  @rank = 0
+}
+
+// Returns the step of the group that's selected among the worst, unless there are no groups.
+pub fn App.ranked_step(self) -> Size? { @ledger().worst.get(@rank) }
+
+pub fn App.walk_to_ranked_step(edit self) {
+  @step = @ranked_step() else return
+  @open(:walking)
 }
 
 // How many levels of squares the map can show at once.
@@ -92,11 +106,24 @@ pub fn App.camera(self) -> Camera {
       zoom = if @level <= @walk().own_depth() { max(@level - levels_in_view, 0) } else { 0 }
       Camera.on(target, field, zoom)
     }
-    :walking => {
-      node = @walk().steps[@step].node
-      Camera.framing(target, node.square, field, max(node.depth - 2, 0))
+    :walking => @camera_for(@step, levels_in_view - 1)
+    :comparing => if @ranked_step() is some(step) {
+      @camera_for(step, levels_in_view)
+    } else {
+      Camera.on(target, field, 0)
     }
   }
+}
+
+// Takes in the step's square, and at least `context` levels around it.
+fn App.camera_for(self, step: Size, context: Size) -> Camera {
+  node = @walk().steps[step].node
+  Camera.framing(
+    @walk().star().position(),
+    node.square,
+    @tree().root.square,
+    max(node.depth - context, 0),
+  )
 }
 
 // Stops at the whole field, and just past the smallest square.

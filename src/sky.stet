@@ -1,7 +1,7 @@
 // The map of the stars.
 import extra/term_ui as ui
 import extra/tui { Color, Style }
-import ./app { App }
+import ./app { App, Stage }
 import ./plot { Plot, Projection, highlight }
 import ./walk { Step }
 
@@ -9,6 +9,8 @@ const waiting_color: Color = :numbered(255)
 const alone_color: Color = :numbered(83)
 const group_color: Color = :numbered(81)
 const group_shade: Color = :numbered(17)
+const worst_color: Color = :numbered(210)
+const worst_shade: Color = :numbered(52)
 const chosen_color: Color = :numbered(207)
 
 pub fn show(app: App) {
@@ -25,17 +27,14 @@ pub fn show(app: App) {
         match app.stage {
           :dividing => draw_levels(edit plot, app)
           :walking => draw_walk(edit plot, app)
+          :comparing => draw_worst(edit plot, app)
         }
 
         plot.mark(app.walk().star().position(), '@', chosen_color)
         plot.paint(edit frame)
       })
 
-      match app.stage {
-        :dividing => legend([("⠪ sharing", waiting_color), ("⠪ settled", alone_color)])
-        :walking =>
-          legend([("⠪ to do", waiting_color), ("⠪ alone", alone_color), ("⠪ grouped", group_color)])
-      }
+      legend(app.stage)
     },
   )
 }
@@ -47,7 +46,13 @@ fn title(app: App, zoom: Size) -> Text {
   "×{scale}{if app.fixed_zoom is none { "" } else { " fixed" }} · {source}"
 }
 
-fn legend(entries: [(Str, Color)]) {
+fn legend(stage: Stage) {
+  entries: List<(Str, Color)> = match stage {
+    :dividing => [("⠪ sharing", waiting_color), ("⠪ settled", alone_color)]
+    :walking => [("⠪ to do", waiting_color), ("⠪ alone", alone_color), ("⠪ grouped", group_color)]
+    :comparing => [("⠪ alone", alone_color), ("⠪ grouped", group_color), ("1-5 worst", worst_color)]
+  }
+
   ui.canvas(height: :fixed(1), (edit frame) => {
     frame.put(0, 0, " ".repeat(frame.columns), Style { background: plot.sky })
     var column = 0
@@ -74,7 +79,19 @@ fn draw_walk(edit plot: Plot, app: App) {
   steps = app.walk().steps
   for star in app.tree().stars { plot.dot(star.position(), waiting_color) }
   for step in steps[..=app.step] { draw_step(edit plot, app, step) }
-  point_out(edit plot, app, steps[app.step], '+')
+  point_out(edit plot, app, steps[app.step])
+}
+
+fn draw_worst(edit plot: Plot, app: App) {
+  steps = app.walk().steps
+  for step in steps { draw_step(edit plot, app, step) }
+  if app.ranked_step() is some(at) { point_out(edit plot, app, steps[at]) }
+
+  // Where two share a cell, the worse is drawn last.
+  for rank, at in reverse app.ledger().worst.first_items(5) {
+    plot.shade(steps[at].node.square, worst_shade)
+    plot.mark(steps[at].node.combined.position, Char('1' + u8(rank)), worst_color)
+  }
 }
 
 fn draw_step(edit plot: Plot, app: App, step: Step) {
@@ -92,8 +109,8 @@ fn draw_step(edit plot: Plot, app: App, step: Step) {
 }
 
 // Shows a step's s as a heavy square, and its d as a line to a mark at the center of mass.
-fn point_out(edit plot: Plot, app: App, step: Step, mark: Char) {
+fn point_out(edit plot: Plot, app: App, step: Step) {
   plot.emphasize(step.node.square)
   plot.connect(app.walk().star().position(), step.node.combined.position)
-  plot.mark(step.node.combined.position, mark, highlight)
+  plot.mark(step.node.combined.position, '+', highlight)
 }

@@ -5,6 +5,7 @@ import ./app { App, Stage }
 import ./ledger { Tally }
 import ./numbers
 import ./sky
+import ./threshold_pane
 import ./tree_pane
 import ./walk_pane
 import ./widgets
@@ -17,6 +18,7 @@ pub fn show(edit app: App) {
     ui.column(width: :fixed(widgets.pane_width), () => match app.stage {
       :dividing => tree_pane.show(edit app)
       :walking => walk_pane.show(edit app)
+      :comparing => threshold_pane.show(edit app)
     })
   })
 
@@ -30,6 +32,7 @@ pub fn show(edit app: App) {
 
   if ui.is_pressed(:char('+')) or ui.is_pressed(:char('=')) { app.shift_threshold(1) }
   if ui.is_pressed(:char('-')) { app.shift_threshold(-1) }
+  if app.stage is :comparing and ui.is_pressed(:enter) { app.walk_to_ranked_step() }
   if ui.is_pressed(:char('z')) { app.zoom_by(1) }
   if ui.is_pressed(:char('x')) { app.zoom_by(-1) }
   if ui.is_pressed(:char('c')) { app.follow() }

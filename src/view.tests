@@ -111,3 +111,19 @@ test "the threshold stops at 0 and at 2, and a finished walk stays finished" {
   loose = screen.press("+".repeat(41))
   expect loose.contains("θ = 2.00") and loose.contains("199 of 199")
 }
+
+test "the worst group is on the map, and Enter goes to its step in the walk" {
+  var screen = Screen(App(clumps))
+  text = screen.press("3")
+  expect text.contains("Work: 37 pulls, not 199") and text.contains("Error: 0.77% of the net")
+  expect map_of(text).contains("1")
+  worst =
+    screen.app.ledger().entries.max_by(entry => entry.added.error.length()) else panic("no steps")
+  share = numbers.percent(screen.app.ledger().total.share(worst.added.error))
+  expect screen.press("\r").contains("of its pull, {share} of the net")
+}
+
+test "with no groups there's nothing to rank or to go to" {
+  var screen = Screen(App(clumps))
+  expect screen.press("3  {"-".repeat(10)} \r").contains("There are no groups")
+}
