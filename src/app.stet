@@ -1,6 +1,8 @@
 // What the student is looking at, and what she can do to it. This knows nothing about the screen.
 import ./camera { Camera }
+import ./gravity { StarId }
 import ./ledger { Ledger }
+import ./picking { Direction }
 import ./scatter { Recipe }
 import ./study { Study }
 import ./tree { Level, Tree }
@@ -11,6 +13,8 @@ pub table Stage | title: Str {
   walking       | "Walk"
   comparing     | "Threshold"
 }
+
+pub type Dialog = closed | star_number(Text)
 
 const first_threshold = Threshold { twentieths: 10 }
 
@@ -25,6 +29,7 @@ pub type App {
   pub readonly rank: Size = 0,
   // This is none while the map follows the steps by itself.
   pub readonly fixed_zoom: Size? = none,
+  pub dialog: Dialog = :closed,
 }
 
 pub fn App.new(recipe: Recipe) -> App {
@@ -76,12 +81,32 @@ pub fn App.shift_threshold(edit self, change: i8) {
   twentieths = @walk().threshold.twentieths + change
   if not 0 <= twentieths <= walk.max_twentieths { return }
 
-  was_finished = @step == @walk().steps.size - 1
+  was_finished = @has_finished_walk()
   current = @walk().steps[@step]
   @study.set_threshold(Threshold { twentieths })
   @step = if was_finished { @walk().steps.size - 1 } else { @walk().counterpart_of(current) }
   @rank = 0
 }
+
+// The walk starts again, unless it was finished.
+pub fn App.choose(edit self, chosen: StarId) {
+  require chosen < @tree().stars.size
+
+  if chosen == @walk().chosen { return }
+  was_finished = @has_finished_walk()
+  @study = Study.new(@walk().tree, chosen, @walk().threshold)
+  @step = if was_finished { @walk().steps.size - 1 } else { 0 }
+  @rank = 0
+}
+
+pub fn App.choose_neighbor(edit self, direction: Direction) {
+  @choose(picking.neighbor(@tree().stars, @walk().star().position(), direction) else return)
+}
+
+// The first star follows the last.
+pub fn App.choose_next(edit self) { @choose((@walk().chosen + 1) % @tree().stars.size) }
+
+fn App.has_finished_walk(self) -> Bool { @step == @walk().steps.size - 1 }
 
 // Returns the step of the group that's selected among the worst, unless there are no groups.
 pub fn App.ranked_step(self) -> Size? { @ledger().worst.get(@rank) }

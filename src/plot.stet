@@ -47,6 +47,13 @@ fn Projection.locate(self, point: Vector) -> (F64, F64) {
   (F64(@columns) / 2.0 + 2.0 * @in_rows(offset.x), F64(@rows) / 2.0 - @in_rows(offset.y))
 }
 
+// Returns the point at the middle of a cell.
+pub fn Projection.point_at(self, column: Int, row: Int) -> Vector {
+  across = (F64(column) + 0.5 - F64(@columns) / 2.0) / 2.0
+  up = F64(@rows) / 2.0 - F64(row) - 0.5
+  @camera.middle.plus(Vector { x: across, y: up }.times(1.0 / @in_rows(1.0)))
+}
+
 // A point that's out of sight gets a cell just beyond the edge.
 fn Projection.cell_of(self, point: Vector) -> (Int, Int) {
   (column, row) = @locate(point)

@@ -1,7 +1,8 @@
 // The map of the stars.
 import extra/term_ui as ui
-import extra/tui { Color, Style }
+import extra/tui { Color, MouseEvent, Style }
 import ./app { App, Stage }
+import ./picking
 import ./plot { Plot, Projection, highlight }
 import ./walk { Step }
 
@@ -13,30 +14,36 @@ const worst_color: Color = :numbered(210)
 const worst_shade: Color = :numbered(52)
 const chosen_color: Color = :numbered(207)
 
-pub fn show(app: App) {
+const border = Style { dim: true }
+
+pub fn show(edit app: App) {
   camera = app.camera()
-  ui.panel(
-    title(app, camera.zoom),
-    width: :fill,
-    height: :fill,
-    border_style: Style { dim: true },
-    () => {
-      ui.canvas((edit frame) => {
-        var plot = Plot.new(Projection { camera, columns: frame.columns, rows: frame.rows })
-        plot.outline(app.tree().root.square)
-        match app.stage {
-          :dividing => draw_levels(edit plot, app)
-          :walking => draw_walk(edit plot, app)
-          :comparing => draw_worst(edit plot, app)
-        }
-
-        plot.mark(app.walk().star().position(), '@', chosen_color)
-        plot.paint(edit frame)
+  ui.panel(title(app, camera.zoom), width: :fill, height: :fill, border_style: border, () => {
+    ui.with_size((columns, rows) => {
+      projection = Projection { camera, columns, rows }
+      ui.canvas((edit frame) => draw(app, projection).paint(edit frame))
+      ui.on_event(event => {
+        :mouse(MouseEvent { act: :press(:left), column, row, .. }) = event else return false
+        app.choose(picking.nearest(app.tree().stars, projection.point_at(column, row)))
+        true
       })
+    })
 
-      legend(app.stage)
-    },
-  )
+    legend(app.stage)
+  })
+}
+
+fn draw(app: App, projection: Projection) -> Plot {
+  var plot = Plot.new(projection)
+  plot.outline(app.tree().root.square)
+  match app.stage {
+    :dividing => draw_levels(edit plot, app)
+    :walking => draw_walk(edit plot, app)
+    :comparing => draw_worst(edit plot, app)
+  }
+
+  plot.mark(app.walk().star().position(), '@', chosen_color)
+  plot
 }
 
 fn title(app: App, zoom: Size) -> Text {

@@ -4,6 +4,7 @@ import extra/tui { Run, Style }
 import ./app { App, Stage }
 import ./ledger { Tally }
 import ./numbers
+import ./picking
 import ./sky
 import ./threshold_pane
 import ./tree_pane
@@ -14,7 +15,7 @@ import ./widgets
 pub fn show(edit app: App) {
   header(app)
   ui.row(height: :fill, gap: 1, () => {
-    sky.show(app)
+    sky.show(edit app)
     ui.column(width: :fixed(widgets.pane_width), () => match app.stage {
       :dividing => tree_pane.show(edit app)
       :walking => walk_pane.show(edit app)
@@ -33,10 +34,35 @@ pub fn show(edit app: App) {
   if ui.is_pressed(:char('+')) or ui.is_pressed(:char('=')) { app.shift_threshold(1) }
   if ui.is_pressed(:char('-')) { app.shift_threshold(-1) }
   if app.stage is :comparing and ui.is_pressed(:enter) { app.walk_to_ranked_step() }
+  if ui.is_pressed(:char('w')) { app.choose_neighbor(:north) }
+  if ui.is_pressed(:char('a')) { app.choose_neighbor(:west) }
+  if ui.is_pressed(:char('s')) { app.choose_neighbor(:south) }
+  if ui.is_pressed(:char('d')) { app.choose_neighbor(:east) }
+  if ui.is_pressed(:char('n')) { app.choose_next() }
+  if ui.is_pressed(:char('#')) { app.dialog = :star_number("") }
   if ui.is_pressed(:char('z')) { app.zoom_by(1) }
   if ui.is_pressed(:char('x')) { app.zoom_by(-1) }
   if ui.is_pressed(:char('c')) { app.follow() }
   if ui.is_pressed(:char('q'), help: "quit") { ui.quit() }
+  if app.dialog is :star_number(typed) { star_dialog(edit app, typed) }
+}
+
+fn star_dialog(edit app: App, typed: Str) {
+  count = app.tree().stars.size
+  ui.dialog("star", "Choose a star", () => {
+    var text: Text = typed
+    is_entered = ui.text_input("number", edit text)
+    if text != typed { app.dialog = :star_number(text) }
+    found = picking.by_number(text, count)
+    style = if found is none and not text.is_empty() { ui.theme().error } else { widgets.muted }
+    ui.label("Type a number from 1 to {count}, or press Esc.", style: style)
+    if is_entered and found is some(id) {
+      app.choose(id)
+      app.dialog = :closed
+    }
+
+    if ui.is_pressed(:escape) { app.dialog = :closed }
+  })
 }
 
 fn key_of(stage: Stage) -> Char { Char('1' + u8(Int(stage))) }

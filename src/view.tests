@@ -127,3 +127,38 @@ test "with no groups there's nothing to rank or to go to" {
   var screen = Screen(App(clumps))
   expect screen.press("3  {"-".repeat(10)} \r").contains("There are no groups")
 }
+
+test "a star is chosen by its number, and a wrong number changes nothing" {
+  var screen = Screen(App(clumps))
+  expect screen.press("2  #201\r").contains("Type a number from 1 to 200")
+  expect screen.app.walk().chosen == 0
+  chosen = screen.press("\x7f0\r")
+  expect chosen.contains("#200  θ")
+    and chosen.contains("Step 1 of")
+    and not chosen.contains("Type a")
+  expect screen.press("n").contains("#1  θ")
+}
+
+test "w, a, s and d move to a star in that direction" {
+  var screen = Screen(App(clumps))
+  start = screen.app.walk().star()
+  (key, x, y) = each(("w", 0.0, 1.0), ("a", -1.0, 0.0), ("s", 0.0, -1.0), ("d", 1.0, 0.0))
+  _ = screen.press(key)
+  end = screen.app.walk().star()
+  expect (end.x - start.x) * x + (end.y - start.y) * y > 0.0
+}
+
+test "a click chooses the star under it" {
+  var screen = Screen(App(Recipe { ..clumps, count: 12 }))
+  for row, line in screen.press("#{each(2..=12)}\r").lines()[..21] {
+    if row > 1 and line.char_list().find('@') is some(column) {
+      wanted = screen.app.walk().star().position()
+      _ = screen.press("#1\r\x1b[<0;{column + 1};{row + 1}M\x1b[<0;{column + 1};{row + 1}m")
+      cell_height = screen.app.camera().span / 17.0
+      expect screen.app.walk().star().position().distance_to(wanted) < cell_height
+      return
+    }
+  }
+
+  panic("the chosen star isn't on the map")
+}

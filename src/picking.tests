@@ -1,0 +1,13 @@
+import ./samples
+
+test "a neighbor is the nearest star that way, and never one at the same place" {
+  stars = samples.at([(0.0, 0.0), (0.0, 0.0), (9.0, 0.0), (3.0, 2.0), (1.0, 2.0), (-5.0, -5.0)])
+  expect Direction.all.map(direction => neighbor(stars, vector.zero, direction)) == [4, 5, 5, 3]
+  expect neighbor(stars, Vector { x: 9.0, y: 0.0 }, :east) is none
+  expect nearest(stars, Vector { x: 7.0, y: 1.0 }) == 2
+}
+
+test "stars are numbered from 1" {
+  expect by_number("1", 3) == 0 and by_number(" 3 ", 3) == 2
+  expect by_number(each("0", "4", "-1", "", "x", "99999999999999999999"), 3) is none
+}
