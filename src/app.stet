@@ -3,7 +3,7 @@ import ./camera { Camera }
 import ./gravity { StarId }
 import ./ledger { Ledger }
 import ./picking { Direction }
-import ./scatter { Recipe }
+import ./source { Source }
 import ./study { Study }
 import ./tree { Level, Tree }
 import ./walk { Threshold, Walk }
@@ -19,7 +19,7 @@ pub type Dialog = closed | star_number(Text)
 const first_threshold = Threshold { twentieths: 10 }
 
 pub type App {
-  pub readonly recipe: Recipe,
+  pub readonly source: Source,
   pub readonly levels: List<Level>,
   pub readonly study: Study,
   pub readonly stage: Stage = :dividing,
@@ -32,9 +32,9 @@ pub type App {
   pub dialog: Dialog = :closed,
 }
 
-pub fn App.new(recipe: Recipe) -> App {
-  tree = Frozen.of(Tree.new(scatter.generate(recipe)))
-  App { recipe, levels: tree.levels(), study: Study.new(tree, 0, first_threshold) }
+pub fn App.new(take source: Source) -> App {
+  tree = Frozen.of(Tree.new(source.stars()))
+  App { source, levels: tree.levels(), study: Study.new(tree, 0, first_threshold) }
 }
 
 pub fn App.ledger(self) -> read Ledger { @study.ledger.value }

@@ -1,4 +1,4 @@
-// near-stars
+// near-stars [FILE]
 //
 // Reads the command line, and shows the screen until the user quits.
 import cli
@@ -7,20 +7,30 @@ import screen_io { ScreenIo }
 import terminal
 import extra/term_ui as ui
 import ./app { App }
+import ./catalog
 import ./scatter { Recipe }
+import ./source { Source, StarFile }
 import ./view
 
 // Steps through the Barnes-Hut calculation of gravity on one star.
 data Options {
+  file: cli.File?,                 // stars to load, with "x y" or "x y mass" on each line
   shape: scatter.Shape = :clumps,  // what to generate
   stars: scatter.Count = 200,      // how many stars to generate
   seed: Int = 1,                   // the same seed gives the same stars
 }
 
-Options is cli.Cli { shape as "--shape", stars as "-n --stars" }
+Options is cli.Cli { file as "FILE", shape as "--shape", stars as "-n --stars" }
 
 // How long the program has to finish after a signal such as SIGTERM.
 const time_to_stop = 5s
+
+fn load(path: Path) -> StarFile {
+  stars = catalog.parse(io.read_text(path))
+  shown = "{path.display()}"
+  (whole, last_name) = shown.cut_last('/')
+  StarFile { name: last_name else whole, stars: Frozen.of(stars) }
+}
 
 // Takes over the terminal, runs the view until it ends, and then puts the terminal back.
 fn run_on_screen(edit app: App) -> ui.Ending {
@@ -37,7 +47,12 @@ fn run_on_screen(edit app: App) -> ui.Ending {
 
 fn main() -> u8 {
   options = cli.read<Options>("near-stars") catch e { return cli.report(e) }
-  var app = App.new(Recipe { shape: options.shape, count: options.stars, seed: options.seed })
+  file = options.file.map(named => load(named.path())) catch e {
+    return io.report(2, "near-stars: can't load the stars: {e}")
+  }
+
+  recipe = Recipe { shape: options.shape, count: options.stars, seed: options.seed }
+  var app = App.new(Source.new(recipe, file))
   ending = run_on_screen(edit app) catch e {
     return io.report(1, "near-stars: can't use the terminal: {e}")
   }

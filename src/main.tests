@@ -1,9 +1,10 @@
 // These tests run the real main on a fake terminal. Time is simulated, so waiting takes no time.
 import sockets { FakeSignals }
-import system { FakeEnv, FakeLog, FakeStdin, FakeStdout }
+import system { FakeDisk, FakeEnv, FakeLog, FakeStdin, FakeStdout }
 import unix { FakeTerminal }
 
 with Env = FakeEnv.new(),
+  Fs, Disk = FakeDisk.new(),
   Log = FakeLog.new(),
   Signals = FakeSignals.new(),
   Stdin = FakeStdin { input: [], stays_open: true },
@@ -35,4 +36,26 @@ test "the terminal is put back after SIGTERM" {
 test "it says so if there's no terminal" {
   Terminal.attached = false
   expect main() == 1 and Log.lines.any(line => line.contains("can't use the terminal"))
+}
+
+test "a file's stars are shown" {
+  run_as_written()
+  Env.arguments = ["pair.txt"]
+  Fs.files["pair.txt"] = copy "0 0\n1 1\n".bytes
+  Stdin.after(1s, "q")
+  expect main() == 0 and Stdout.out.contains("2 stars · pair.txt")
+}
+
+test "a bad file is refused before the screen opens" {
+  run_as_written()
+  Env.arguments = ["bad.txt"]
+  Fs.files["bad.txt"] = copy "0 0 1\n1 1 -1\n".bytes
+  expect main() == 2 and Stdout.out.is_empty()
+  expect Log.lines.any(line => line.contains("line 2: a mass has to be"))
+}
+
+test "a missing file, or no stars to generate, is refused" {
+  run_as_written()
+  Env.arguments = each(["missing.txt"], ["--stars=0"], ["--shape=cube"])
+  expect main() == 2 and Stdout.out.is_empty()
 }

@@ -47,7 +47,7 @@ fn draw(app: App, projection: Projection) -> Plot {
 }
 
 fn title(app: App, zoom: Size) -> Text {
-  source = "{app.recipe.shape.name}, seed {app.recipe.seed}"
+  source = "{app.tree().stars.size.with_noun("star", "stars")} · {app.source.name()}"
   if zoom == 0 and app.fixed_zoom is none { return source }
   scale = if zoom <= 10 { "{1 << zoom}" } else { "2^{zoom}" }
   "×{scale}{if app.fixed_zoom is none { "" } else { " fixed" }} · {source}"

@@ -1,5 +1,7 @@
 // A Session runs the view with no terminal.
+import ./catalog
 import ./scatter { Recipe }
+import ./source { Source, StarFile }
 
 const clumps = Recipe { shape: :clumps, count: 200, seed: 1 }
 const left_key = "\x1b[D"
@@ -9,6 +11,12 @@ type Screen { app: App, session: ui.Session }
 
 fn Screen.new(take app: App) -> Screen { Screen { app, session: ui.Session.new((80, 24)) } }
 
+fn generated(recipe: Recipe) -> Screen { Screen(App(Source(recipe))) }
+
+fn loaded(text: Str) -> Screen {
+  Screen(App(Source(clumps, StarFile { name: "mine.txt", stars: Frozen.of(catalog.parse(text)) })))
+}
+
 // Returns the text on the screen after these keys are typed.
 fn Screen.press(edit self, keys: Str) -> Text {
   @session.send_keys(keys)
@@ -17,7 +25,7 @@ fn Screen.press(edit self, keys: Str) -> Text {
 }
 
 test "each step divides the stars one level further" {
-  var screen = Screen(App(clumps))
+  var screen = generated(clumps)
   whole = screen.press("")
   expect whole.contains("One square holds all 200 stars") and not whole.contains("┼")
   divided = screen.press("  ")
@@ -27,7 +35,7 @@ test "each step divides the stars one level further" {
 }
 
 test "the walk ends with every other star counted" {
-  var screen = Screen(App(clumps))
+  var screen = generated(clumps)
   first = screen.press("2")
   expect first.contains("Step 1 of") and first.contains("Open it: it holds the chosen star")
   expect first.contains("So far 0 of 199 in 0 pulls")
@@ -42,7 +50,7 @@ fn number_after(text: Str, label: Str) -> F64 {
 }
 
 test "a square is one mass just when the test on the screen passes, unless it's the star's own" {
-  var screen = Screen(App(Recipe { ..clumps, shape: each(scatter.Shape.all) })), groups = 0
+  var screen = generated(Recipe { ..clumps, shape: each(scatter.Shape.all) }), groups = 0
   var text = screen.press("2")
   for _ in screen.app.walk().steps {
     is_group = text.contains("treat it as one mass")
@@ -73,7 +81,7 @@ fn map_of(text: Str) -> Text {
 }
 
 test "the map follows the walk, and never loses the chosen star" {
-  var screen = Screen(App(Recipe { ..clumps, shape: each(scatter.Shape.all) })), deepest = 0
+  var screen = generated(Recipe { ..clumps, shape: each(scatter.Shape.all) }), deepest = 0
   var text = screen.press("2")
   for _ in screen.app.walk().steps {
     expect map_of(text).contains("@")
@@ -85,26 +93,26 @@ test "the map follows the walk, and never loses the chosen star" {
 }
 
 test "a square that's being tested is pointed out" {
-  map = map_of(Screen(App(clumps)).press("2   "))
+  map = map_of(generated(clumps).press("2   "))
   expect map.contains("┏") and map.contains("┛") and map.contains("+")
 }
 
 test "a zoom that's set by hand stays until it's cleared" {
-  var screen = Screen(App(clumps))
+  var screen = generated(clumps)
   following = screen.press("2")
   expect screen.press("zzzx ").contains("×4 fixed")
   expect screen.press("c{left_key}") == following
 }
 
 test "changing the threshold changes the decision on the same square" {
-  var screen = Screen(App(clumps))
+  var screen = generated(clumps)
   expect screen.press("2    ").contains("s/d = 0.448 < θ = 0.50: passes")
   expect screen.press("--").contains("s/d = 0.448 ≥ θ = 0.40: fails")
   expect screen.press("+").contains("s/d = 0.448 < θ = 0.45: passes")
 }
 
 test "the threshold stops at 0 and at 2, and a finished walk stays finished" {
-  var screen = Screen(App(clumps))
+  var screen = generated(clumps)
   exact = screen.press("2{end_key}{"-".repeat(11)}")
   expect exact.contains("θ = 0.00  saved 0.0%  error 0%")
     and exact.contains("199 of 199 in 199 pulls")
@@ -113,7 +121,7 @@ test "the threshold stops at 0 and at 2, and a finished walk stays finished" {
 }
 
 test "the worst group is on the map, and Enter goes to its step in the walk" {
-  var screen = Screen(App(clumps))
+  var screen = generated(clumps)
   text = screen.press("3")
   expect text.contains("Work: 37 pulls, not 199") and text.contains("Error: 0.77% of the net")
   expect map_of(text).contains("1")
@@ -124,12 +132,12 @@ test "the worst group is on the map, and Enter goes to its step in the walk" {
 }
 
 test "with no groups there's nothing to rank or to go to" {
-  var screen = Screen(App(clumps))
+  var screen = generated(clumps)
   expect screen.press("3  {"-".repeat(10)} \r").contains("There are no groups")
 }
 
 test "a star is chosen by its number, and a wrong number changes nothing" {
-  var screen = Screen(App(clumps))
+  var screen = generated(clumps)
   expect screen.press("2  #201\r").contains("Type a number from 1 to 200")
   expect screen.app.walk().chosen == 0
   chosen = screen.press("\x7f0\r")
@@ -140,7 +148,7 @@ test "a star is chosen by its number, and a wrong number changes nothing" {
 }
 
 test "w, a, s and d move to a star in that direction" {
-  var screen = Screen(App(clumps))
+  var screen = generated(clumps)
   start = screen.app.walk().star()
   (key, x, y) = each(("w", 0.0, 1.0), ("a", -1.0, 0.0), ("s", 0.0, -1.0), ("d", 1.0, 0.0))
   _ = screen.press(key)
@@ -149,7 +157,7 @@ test "w, a, s and d move to a star in that direction" {
 }
 
 test "a click chooses the star under it" {
-  var screen = Screen(App(Recipe { ..clumps, count: 12 }))
+  var screen = generated(Recipe { ..clumps, count: 12 })
   for row, line in screen.press("#{each(2..=12)}\r").lines()[..21] {
     if row > 1 and line.char_list().find('@') is some(column) {
       wanted = screen.app.walk().star().position()
@@ -161,4 +169,27 @@ test "a click chooses the star under it" {
   }
 
   panic("the chosen star isn't on the map")
+}
+
+test "a group's forces, worked out by hand" {
+  // Two stars of mass 1 at distances 6 and 8 become a mass of 2 at distance 7.
+  text = loaded("0 0\n6 0\n8 0").press("2++{end_key}")
+  expect text.contains("3 stars · mine.txt") and text.contains("2 stars, s = 4.000, d = 7.000")
+  expect text.contains("s/d = 0.571 < θ = 0.60: passes")
+  expect text.contains("one mass    0.04082          0    0.04082")
+  expect text.contains("exact       0.04340          0    0.04340")
+  expect text.contains("error     -0.002586          0   0.002586")
+  expect text.contains("5.96% of its pull") and text.contains("saved 50.0%  error 5.96%")
+}
+
+test "the star's own square is opened even when it passes" {
+  text = loaded("0 0 1\n10 10 99").press("2+++++")
+  expect text.contains("θ = 0.75: passes") and text.contains("Open it: it holds the chosen star")
+}
+
+test "a lone star, and stars at one place" {
+  expect loaded("5 5").press("2").contains("a star never pulls on itself")
+  var twins = loaded("5 5\n5 5")
+  expect twins.press("2").contains("s/d = ∞ ≥ θ")
+  expect twins.press(end_key).contains("It's at the very same place")
 }

@@ -1,0 +1,75 @@
+// Reads stars from text: x, y and perhaps a mass on each line, between spaces or commas.
+import ./gravity { Coordinate, Mass, Star, Stars }
+
+pub table Problem | message: LogLine {
+  wrong_columns   | "expected x and y, or x, y and mass"
+  uneven_columns  | "it has more or fewer columns than the lines above"
+  not_a_number    | "something here isn't a number"
+  bad_coordinate  | "a coordinate has to be 0, or from 1e-50 to 1e50 in size"
+  bad_mass        | "a mass has to be from 1e-50 to 1e50"
+}
+
+pub type Error = bad_line(Int, Problem) | no_stars
+
+pub Error is Shown {
+  fn text(self) -> LogLine {
+    match self {
+      :bad_line(number, problem) => "line {number}: {problem.message}"
+      :no_stars => "it has no stars"
+    }
+  }
+}
+
+const byte_order_mark = "\u{feff}"
+
+pub fn parse(text: Str) -> Stars {
+  var stars = List<Star>(), columns: Size? = none
+  for at, line in text.trim_prefix(byte_order_mark).lines() {
+    fields = fields_of(line)
+    if fields.is_empty() { continue }
+    if columns is some(expected) and fields.size != expected {
+      fail Error.bad_line(at + 1, :uneven_columns)
+    }
+
+    if columns is not none or not is_header(fields) {
+      stars.push(parse_star(fields) catch problem { fail Error.bad_line(at + 1, problem) })
+    }
+
+    columns = fields.size
+  }
+
+  if stars.is_empty() { fail Error.no_stars }
+  stars
+}
+
+// A line with a comma is split only there, so that "1,5 2" isn't taken for three numbers.
+fn fields_of(line: Str) -> List<Str> {
+  (content, _) = line.cut('#')
+  if content.has(',') {
+    content.split(',').map(field => field.trim())
+  } else {
+    content.words().list()
+  }
+}
+
+// Any other names, such as x y z, mean that the columns aren't the ones that this reads.
+fn is_header(fields: [Str]) -> Bool {
+  names = fields.join(",").lower_ascii()
+  names == "x,y" or names == "x,y,m" or names == "x,y,mass"
+}
+
+fn parse_star(fields: [Str]) -> Star {
+  match fields {
+    [x, y] => Star { x: parse_coordinate(x), y: parse_coordinate(y), mass: 1.0 }
+    [x, y, mass] => Star { x: parse_coordinate(x), y: parse_coordinate(y), mass: parse_mass(mass) }
+    else => fail Problem.wrong_columns
+  }
+}
+
+fn parse_coordinate(field: Str) -> Coordinate {
+  Coordinate.of(field.to_float() else fail Problem.not_a_number) else fail Problem.bad_coordinate
+}
+
+fn parse_mass(field: Str) -> Mass {
+  Mass.of(field.to_float() else fail Problem.not_a_number) else fail Problem.bad_mass
+}
