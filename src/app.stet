@@ -3,7 +3,7 @@ import ./camera { Camera }
 import ./gravity { StarId }
 import ./ledger { Ledger }
 import ./picking { Direction }
-import ./source { Source }
+import ./source { Change, Source }
 import ./study { Study }
 import ./tree { Level, Tree }
 import ./walk { Threshold, Walk }
@@ -32,9 +32,15 @@ pub type App {
   pub dialog: Dialog = :closed,
 }
 
-pub fn App.new(take source: Source) -> App {
+pub fn App.new(take source: Source, threshold: Threshold = first_threshold) -> App {
   tree = Frozen.of(Tree.new(source.stars()))
-  App { source, levels: tree.levels(), study: Study.new(tree, 0, first_threshold) }
+  App { source, levels: tree.levels(), study: Study.new(tree, 0, threshold) }
+}
+
+// Starts again with other stars, at the same stage and threshold.
+pub fn App.change_stars(edit self, change: Change) {
+  source = @source.after(change) else return
+  self = App { ..App.new(source, @walk().threshold), stage: @stage }
 }
 
 pub fn App.ledger(self) -> read Ledger { @study.ledger.value }

@@ -40,6 +40,10 @@ pub fn show(edit app: App) {
   if ui.is_pressed(:char('d')) { app.choose_neighbor(:east) }
   if ui.is_pressed(:char('n')) { app.choose_next() }
   if ui.is_pressed(:char('#')) { app.dialog = :star_number("") }
+  if ui.is_pressed(:char('g')) { app.change_stars(:next_shape) }
+  if ui.is_pressed(:char('r')) { app.change_stars(:next_seed) }
+  if ui.is_pressed(:char(']')) { app.change_stars(:more) }
+  if ui.is_pressed(:char('[')) { app.change_stars(:fewer) }
   if ui.is_pressed(:char('z')) { app.zoom_by(1) }
   if ui.is_pressed(:char('x')) { app.zoom_by(-1) }
   if ui.is_pressed(:char('c')) { app.follow() }

@@ -193,3 +193,10 @@ test "a lone star, and stars at one place" {
   expect twins.press("2").contains("s/d = ∞ ≥ θ")
   expect twins.press(end_key).contains("It's at the very same place")
 }
+
+test "new stars start a new walk at the same threshold" {
+  var screen = generated(clumps)
+  text = screen.press("2+#200\r{end_key}gr[")
+  expect text.contains("100 stars · spiral, seed 2") and text.contains("#1  θ = 0.55")
+  expect text.contains("Step 1 of") and text.contains("0 of 99")
+}
