@@ -14,7 +14,7 @@ pub table Stage | title: Str {
   comparing     | "Threshold"
 }
 
-pub type Dialog = closed | star_number(Text)
+pub type Dialog = closed | help | star_number(Text)
 
 const first_threshold = Threshold { twentieths: 10 }
 
@@ -29,6 +29,7 @@ pub type App {
   pub readonly rank: Size = 0,
   // This is none while the map follows the steps by itself.
   pub readonly fixed_zoom: Size? = none,
+  pub readonly is_playing: Bool = false,
   pub dialog: Dialog = :closed,
 }
 
@@ -49,7 +50,7 @@ pub fn App.walk(self) -> read Walk { @ledger().walk }
 
 pub fn App.tree(self) -> read Tree { @walk().tree.value }
 
-pub fn App.open(edit self, stage: Stage) { @stage = stage }
+pub fn App.open(edit self, stage: Stage) { (@stage, @is_playing) = (stage, false) }
 
 fn App.position(self) -> Size {
   match @stage {
@@ -67,8 +68,9 @@ fn App.last_position(self) -> Size {
   }
 }
 
-// Stops at either end of the stage.
+// Stops at either end of the stage, and pauses.
 pub fn App.go_to(edit self, wanted: Int) {
+  @is_playing = false
   position = wanted.clamp(0, @last_position())
   match @stage {
     :dividing => @level = position
@@ -80,6 +82,17 @@ pub fn App.go_to(edit self, wanted: Int) {
 pub fn App.forward(edit self) { @go_to(@position() + 1) }
 
 pub fn App.back(edit self) { @go_to(@position() - 1) }
+
+// A stage that's finished plays from its start.
+pub fn App.play_or_pause(edit self) {
+  if not @is_playing and @position() == @last_position() { @go_to(0) }
+  @is_playing = not @is_playing
+}
+
+pub fn App.play_one_step(edit self) {
+  @forward()
+  @is_playing = @position() < @last_position()
+}
 
 // Moves the threshold by some twentieths, unless that's out of its range. The walk stays on the
 // same square, so that its decision can be seen to change, or stays finished if it was.

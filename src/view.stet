@@ -2,6 +2,7 @@
 import extra/term_ui as ui
 import extra/tui { Run, Style }
 import ./app { App, Stage }
+import ./help
 import ./ledger { Tally }
 import ./numbers
 import ./picking
@@ -10,6 +11,8 @@ import ./threshold_pane
 import ./tree_pane
 import ./walk_pane
 import ./widgets
+
+const play_interval = 600ms
 
 // This runs again after every key or timer, so it changes the state only inside handlers.
 pub fn show(edit app: App) {
@@ -23,10 +26,21 @@ pub fn show(edit app: App) {
     })
   })
 
-  ui.key_help()
+  help.hints(app)
+  handle_keys(edit app)
+  if app.is_playing and ui.every("play", play_interval) { app.play_one_step() }
+  match app.dialog {
+    :closed => {}
+    :help => help.dialog(edit app)
+    :star_number(typed) => star_dialog(edit app, typed)
+  }
+}
 
-  if ui.is_pressed(:char(' '), help: "step") or ui.is_pressed(:right) { app.forward() }
-  if ui.is_pressed(:left, help: "back") or ui.is_pressed(:backspace) { app.back() }
+// The list in each pane takes Up, Down, Home, End and the page keys.
+fn handle_keys(edit app: App) {
+  if ui.is_pressed(:char(' ')) or ui.is_pressed(:right) { app.forward() }
+  if ui.is_pressed(:left) or ui.is_pressed(:backspace) { app.back() }
+  if ui.is_pressed(:char('p')) { app.play_or_pause() }
   for stage in Stage.all {
     if ui.is_pressed(:char(key_of(stage))) { app.open(stage) }
   }
@@ -47,8 +61,8 @@ pub fn show(edit app: App) {
   if ui.is_pressed(:char('z')) { app.zoom_by(1) }
   if ui.is_pressed(:char('x')) { app.zoom_by(-1) }
   if ui.is_pressed(:char('c')) { app.follow() }
-  if ui.is_pressed(:char('q'), help: "quit") { ui.quit() }
-  if app.dialog is :star_number(typed) { star_dialog(edit app, typed) }
+  if ui.is_pressed(:char('?')) { app.dialog = :help }
+  if ui.is_pressed(:char('q')) { ui.quit() }
 }
 
 fn star_dialog(edit app: App, typed: Str) {

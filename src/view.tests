@@ -200,3 +200,33 @@ test "new stars start a new walk at the same threshold" {
   expect text.contains("100 stars · spiral, seed 2") and text.contains("#1  θ = 0.55")
   expect text.contains("Step 1 of") and text.contains("0 of 99")
 }
+
+// Lets time pass, a frame at a time.
+fn Screen.wait(edit self, tenths: Size) -> Text {
+  for _ in 0..tenths {
+    @session.advance(100ms)
+    _ = @press("")
+  }
+
+  @press("")
+}
+
+test "play goes on until a step by hand or the end, and then starts again" {
+  var screen = generated(clumps)
+  expect screen.press("p").contains("p pause")
+  expect screen.wait(13).contains("Level 2 of")
+  _ = screen.press(left_key)
+  expect screen.wait(13).contains("Level 1 of")
+  _ = screen.press("p")
+  finished = screen.wait(70)
+  expect finished.contains("The tree is finished") and finished.contains("p play")
+  expect screen.press("p").contains("Level 0 of")
+}
+
+test "the help fits the screen, and closes" {
+  var screen = generated(clumps)
+  plain = screen.press("")
+  text = screen.press("?")
+  expect text.contains("1 2 3") and text.contains("G is 1.")
+  expect screen.press("?") == plain
+}

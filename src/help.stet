@@ -1,0 +1,58 @@
+// The keys: a line of hints that's always there, and the whole list.
+import extra/term_ui as ui
+import extra/tui { Run }
+import ./app { App }
+import ./widgets { muted }
+
+const keys: List<(Text, Text)> = [
+  ("1 2 3", "the tree, the walk, the thresholds"),
+  ("Space → ↓", "next step"),
+  ("← ↑", "step back"),
+  ("Home End", "first step, last step"),
+  ("p", "play or pause"),
+  ("+ -", "raise or lower the threshold θ"),
+  ("Enter", "go from one of the worst groups to its step"),
+  ("w a s d", "choose a star above, left, below or right"),
+  ("n # click", "choose the next star, a numbered one, or any"),
+  ("z x c", "zoom in, zoom out, follow the steps again"),
+  ("g r", "generate another shape, or another seed"),
+  ("] [", "generate more stars, or fewer"),
+  ("q", "quit"),
+]
+
+const terms = "A square of side s, whose center of mass is d away, is one mass if s/d < θ. "
+  + "Errors are shares of the group's exact pull, and of the exact net force. G is 1."
+
+pub fn hints(app: App) {
+  own: (Str, Str) = if app.stage is :comparing {
+    ("enter", "its step")
+  } else {
+    ("p", if app.is_playing { "pause" } else { "play" })
+  }
+
+  pairs = [
+    ("?", "help"),
+    ("space", "step"),
+    own,
+    ("+ -", "θ"),
+    ("wasd", "star"),
+    ("g", "generate"),
+    ("q", "quit"),
+  ]
+  runs = pairs.flat_map(((key, action)) => [
+    Run { text: key },
+    Run { text: " {action}  ", style: muted },
+  ])
+  ui.styled_text(runs, wraps: false)
+}
+
+pub fn dialog(edit app: App) {
+  ui.dialog("help", "Keys (Esc closes this)", width: :fixed(62), () => {
+    for (key, action) in keys { ui.label("{key.pad_end(11)} {action}") }
+    ui.separator()
+    ui.text(terms)
+    if ui.is_pressed(:escape) or ui.is_pressed(:char('?')) or ui.is_pressed(:char('q')) {
+      app.dialog = :closed
+    }
+  })
+}
