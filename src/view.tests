@@ -1,7 +1,12 @@
 // A Session runs the view with no terminal.
 import ./catalog
+import ./gravity { Stars }
+import ./ledger { Ledger }
+import ./samples
 import ./scatter { Recipe }
 import ./source { Source, StarFile }
+import ./tree { Tree }
+import ./walk { Walk }
 
 const clumps = Recipe { shape: :clumps, count: 200, seed: 1 }
 const left_key = "\x1b[D"
@@ -13,9 +18,12 @@ fn Screen.new(take app: App) -> Screen { Screen { app, session: ui.Session.new((
 
 fn generated(recipe: Recipe) -> Screen { Screen(App(Source(recipe))) }
 
-fn loaded(text: Str) -> Screen {
-  Screen(App(Source(clumps, StarFile { name: "mine.txt", stars: Frozen.of(catalog.parse(text)) })))
+fn showing(stars: Stars) -> Screen {
+  file = StarFile { name: "mine.txt", stars: Frozen.of(stars) }
+  Screen(App(Source(Recipe { ..clumps, count: 10 }, file)))
 }
+
+fn loaded(text: Str) -> Screen { showing(catalog.parse(text)) }
 
 // Returns the text on the screen after these keys are typed.
 fn Screen.press(edit self, keys: Str) -> Text {
@@ -229,4 +237,93 @@ test "the help fits the screen, and closes" {
   text = screen.press("?")
   expect text.contains("1 2 3") and text.contains("G is 1.")
   expect screen.press("?") == plain
+}
+
+const any_key: List<Text> = [
+  "1",
+  "2",
+  "3",
+  " ",
+  "     ",
+  left_key,
+  end_key,
+  "\x1b[B",
+  "\x1b[H",
+  "\r",
+  "p",
+  "+",
+  "++++++",
+  "-",
+  "------",
+  "w",
+  "a",
+  "s",
+  "d",
+  "n",
+  "#2\r",
+  "g",
+  "r",
+  "]",
+  "[",
+  "z",
+  "zzzzzz",
+  "x",
+  "c",
+  "?",
+  "\x1b[<0;9;9M\x1b[<0;9;9m",
+]
+
+type Choices = List<u8> where it.size <= 12
+
+// After each key, what's shown has to be what a fresh start would work out.
+fn Screen.explore(edit self, choices: Choices) {
+  for choice in choices {
+    @session.advance(1s)
+    text = @press(any_key[Int(choice) % any_key.size])
+    shown = @app.walk()
+    fresh =
+      Ledger.new(Walk.new(Frozen.of(Tree.new(@app.source.stars())), shown.chosen, shown.threshold))
+    expect @app.ledger().entries == fresh.entries and @app.levels == fresh.walk.tree.levels()
+    expect text.contains("#{shown.chosen + 1}  θ = {shown.threshold}") and not text.contains("NaN")
+  }
+}
+
+test "any keys, on stars that tie and coincide" (grid: samples.GridStars, choices: Choices) {
+  set_time_limit(120s)
+  showing(samples.from_grid(grid)).explore(choices)
+}
+
+test "any keys, on any stars that can be loaded" (stars: Stars, choices: Choices) {
+  set_time_limit(120s)
+  showing(stars).explore(choices)
+}
+
+test "every stage can be drawn at the limits of a number, on a terminal of any size" {
+  var screen = loaded(
+    each(
+      "1e-50 1e-50 1e50\n1.0000000000000002e-50 1e-50 1e50\n1e50 1e50 1e-50",
+      "1e50 1e50\n1e50 1e50",
+      "1e50 0\n1e50 1e-50\n1e50 1",
+      "1 1\n1.0000000000000002 1",
+      "0 0\n1 0\n-1 0\n0 1\n0 -1",
+    )
+  )
+  screen.session.resize(each((0, 0), (1, 1), (44, 5), (47, 6), (80, 24), (300, 90)))
+  for key in [
+    "1",
+    end_key,
+    "2",
+    " ",
+    end_key,
+    "\x1b[5~",
+    "zz",
+    "3",
+    "+",
+    "n",
+    "\x1b[<0;2;3M",
+    "c",
+    "\r",
+  ] {
+    expect not screen.press(key).contains("NaN")
+  }
 }
