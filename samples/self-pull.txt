@@ -1,5 +1,5 @@
 # Star 1 is in the corner of a square whose mass is nearly all in the opposite corner.
-# From a threshold of 0.75, that square passes the test although it holds star 1.
+# From a threshold of 0.80, that square passes the test although it holds star 1.
 x    y    mass
 0    0    1
 10   10   40

@@ -6,7 +6,7 @@ import ./vector { Vector }
 
 pub type Shape = clumps | spiral | even
 
-pub type Count = Size where it >= 1
+pub type Count = Int where it >= 1
 
 pub data Recipe { shape: Shape, count: Count, seed: Int }
 

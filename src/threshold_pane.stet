@@ -22,12 +22,13 @@ pub fn show(edit app: App) {
   chart(sweep.map(each => error_height(each)), current, :red)
   ui.canvas(height: :fixed(1), (edit frame) => {
     frame.put(0, 0, axis, muted)
-    frame.put(current, 0, "▲", Style { color: :yellow })
+    under = axis.char_list()[current]
+    frame.put(current, 0, "{under}", Style { color: :yellow, reverse: true })
   })
 
   ui.label(
     "{total.groups.with_noun("group", "groups")} + {total.singles.with_commas()} alone, "
-      + "after {total.tests.with_noun("test", "tests")}"
+      + "{total.tests.with_noun("test", "tests")}"
   )
   heading("Worst groups, by the error they add")
   if total.groups == 0 {
@@ -77,7 +78,7 @@ fn worst_list(edit app: App) {
     added = app.ledger().entries[at].added
     cells = [
       "{row + 1}",
-      added.stars.with_commas(),
+      "{added.stars}",
       numbers.ratio(opening.ratio()),
       percent(added.share(added.error)),
       percent(app.ledger().total.share(added.error)),

@@ -65,7 +65,7 @@ test "a square is one mass just when the test on the screen passes, unless it's 
     groups += Int(is_group)
     if text.contains("s/d = ") {
       ratio = number_after(text, "s/d = ")
-      expect (number_after(text, " s = ") / number_after(text, ", d = ")).is_near(
+      expect (number_after(text, " s=") / number_after(text, ", d=")).is_near(
         ratio,
         0.002 * (1.0 + ratio),
       )
@@ -182,7 +182,7 @@ test "a click chooses the star under it" {
 test "a group's forces, worked out by hand" {
   // Two stars of mass 1 at distances 6 and 8 become a mass of 2 at distance 7.
   text = loaded("0 0\n6 0\n8 0").press("2++{end_key}")
-  expect text.contains("3 stars · mine.txt") and text.contains("2 stars, s = 4.000, d = 7.000")
+  expect text.contains("3 stars · mine.txt") and text.contains("2 stars, s=4.000, d=7.000")
   expect text.contains("s/d = 0.571 < θ = 0.60: passes")
   expect text.contains("one mass    0.04082          0    0.04082")
   expect text.contains("exact       0.04340          0    0.04340")

@@ -70,7 +70,7 @@ fn explain(app: App, step: Step, added: Tally) {
 
 fn show_test(step: Step, opening: OpeningTest) {
   count = step.node.members.size.with_commas()
-  ui.label("{count} stars, s = {quantity(opening.side)}, d = {quantity(opening.distance)}")
+  ui.label("{count} stars, s={quantity(opening.side)}, d={quantity(opening.distance)}")
   (sign, verdict) = if opening.passes() { ("<", "passes") } else { ("≥", "fails") }
   comparison = "s/d = {numbers.ratio(opening.ratio())} {sign} θ = {opening.threshold}: {verdict}"
   ui.label(comparison, style: Style { bold: true })
@@ -101,7 +101,7 @@ fn step_list(edit app: App) {
     error = app.ledger().total.share(app.ledger().entries[row].added.error)
     cells = [
       " ".repeat(min(step.node.depth, max_indent)) + name,
-      if step.decision.opening() is none { "" } else { step.node.members.size.with_commas() },
+      if step.decision.opening() is none { "" } else { "{step.node.members.size}" },
       if step.decision.opening() is some(opening) { numbers.ratio(opening.ratio()) } else { "" },
       if step.decision is :group(_) { percent(error) } else { "" },
     ]
