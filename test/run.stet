@@ -1,8 +1,9 @@
-// Types into the built program, PROGRAM, on a terminal of its own, and checks what it draws.
-//
-// Keep this to starting, a key or two and quitting. Test whole screens with a ui.Session.
+// Loads 100,000 stars into the built program, PROGRAM, on a terminal of its own, and goes through
+// the three stages. Whole screens are tested in src/view.tests.
 import exec
+import io
 import net
+import random
 import settings
 import tasks
 import extra/tui
@@ -10,9 +11,19 @@ import extra/tui
 // Plays the program's output on `screen`, which is a terminal emulator, until that shows `text`.
 fn wait_for(terminal: net.Conn, edit screen: tui.Pane, text: Str) {
   while not screen.frame(0).text().contains(text) {
-    output = tasks.limit_waits(10s, () => terminal.next()) catch _ { none }
+    output = tasks.limit_waits(60s, () => terminal.next()) catch _ { none }
     _ = screen.push(output else panic("it didn't show {text}, but {screen.frame(0).text()}"))
   }
+}
+
+// The stars are in meters and kilograms.
+fn save_galaxy() {
+  var rng = random.new(1), text = "x,y,mass\n"
+  for _ in 0..100_000 {
+    text.add("{3e20 * rng.normal()},{3e20 * rng.normal()},{2e30 * (0.5 + rng.float())}\n")
+  }
+
+  io.save("galaxy.csv", text)
 }
 
 fn main() {
@@ -25,16 +36,24 @@ fn main() {
     input_permit: exec.any_input(),
   }
 
-  // To pass arguments, write "{program} ARG" in place of `program`.
-  :started(child) = exec.start(program, options) else panic("it didn't start")
+  save_galaxy()
+  :started(child) = exec.start("{program} galaxy.csv", options) else panic("it didn't start")
   terminal = Exec.stream(child, :input) else panic("it has no terminal")
   var screen = tui.Pane.new(80, 24, 0)
-  wait_for(terminal, edit screen, "Level 0")
-  terminal.add(" ".bytes)
-  wait_for(terminal, edit screen, "Level 1")
+  for (keys, text) in [
+    ("", "100,000 stars · galaxy.csv"),
+    ("\x1b[F", "The tree is finished"),
+    ("2\x1b[F", "So far 99,999 of 99,999"),
+    ("#100000\r", "#100000  θ = 0.50"),
+    ("3----------", "Work: 99,999 pulls, not 99,999"),
+  ] {
+    terminal.add(keys.bytes)
+    wait_for(terminal, edit screen, text)
+  }
+
   terminal.add("q".bytes)
 
   // Read to the end, since it can't end while the terminal's buffer is full.
-  while tasks.limit_waits(10s, () => terminal.next()) is not none {}
+  while tasks.limit_waits(60s, () => terminal.next()) is not none {}
   if not exec.wait_for_end(child) is :exited(0) { panic("it didn't end cleanly") }
 }
