@@ -13,3 +13,15 @@
 4. The exact force beside a group is the sum of its members' pulls, and the groups' errors add up to the whole error.
 5. What's on the screen is for the star and the threshold that it names, never for earlier ones.
 6. A file's stars are all loaded as written, or the file is refused with the line at fault.
+
+## Other rules
+- The outermost square is the smallest that holds all the stars, centered on them. If they're all at one place, its side is 1.
+- A star on a dividing line belongs to the east or the north of it. The walk goes depth first: northwest, northeast, southwest, southeast.
+- A square with one star isn't tested, and an empty one isn't a step.
+- Stars at one place, or too close for a 64-bit float to divide their square, share a last square. It's tested like any other, and if it's opened they count one by one.
+- s/d is shown rounded down, so that it never seems to contradict the decision. The share of work saved is rounded down too.
+- An error's share is "n/a" when the exact force is zero, or is under 1e-12 of the pulls that make it up.
+- The program starts on star 1, with θ = 0.50.
+- Changing θ keeps the walk on the same square or star, or on the group that has taken it in. Choosing another star starts the walk again. In both cases a finished walk stays finished.
+- Generating other stars keeps the stage and θ. `g` comes back round to a loaded file, and `r`, `]` and `[` do nothing while it's shown. `]` and `[` go from 2 to 100,000 stars, and `--stars` takes any count from 1.
+- A file or an option that's refused ends the program with code 2, before the screen opens.
