@@ -30,7 +30,7 @@ A force is m₁m₂/r², with G = 1 and no softening. An error is the length of 
 ## Files of stars
 Each line has `x y` or `x y mass`, between spaces or commas, and all lines have the same columns. The mass is 1 if it's left out. `#` starts a comment, and the first line may be the header `x y` or `x y mass`. Stars are numbered from 1, in the file's order.
 
-Any units will do, as long as each mass, and the size of each coordinate that isn't 0, is from 1e-50 to 1e50. With 100,000 stars a key takes up to a quarter of a second. With a million, choosing a star takes a few seconds, and memory reaches 1.3 GB.
+Any units will do, as long as each mass, and the size of each coordinate that isn't 0, is from 1e-50 to 1e50. With 100,000 stars the slowest key takes about a quarter of a second. With a million, choosing a star takes a few seconds, and memory reaches 1.3 GB.
 
 ## What's proved
 For any stars, any chosen star and any threshold:
