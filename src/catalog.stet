@@ -21,6 +21,7 @@ pub Error is Shown {
 }
 
 const byte_order_mark = "\u{feff}"
+const exponent_marks = ascii_set("eE")
 
 pub fn parse(text: Str) -> Stars {
   var stars = List<Star>(), columns: Size? = none
@@ -67,7 +68,16 @@ fn parse_star(fields: [Str]) -> Star {
 }
 
 fn parse_coordinate(field: Str) -> Coordinate {
-  Coordinate.of(field.to_float() else fail Problem.not_a_number) else fail Problem.bad_coordinate
+  value = field.to_float() else fail Problem.not_a_number
+
+  // A number that's too small for an F64, such as 1e-400, is read as 0.
+  if value == 0.0 and not is_written_as_zero(field) { fail Problem.bad_coordinate }
+  Coordinate.of(value) else fail Problem.bad_coordinate
+}
+
+fn is_written_as_zero(number: Str) -> Bool {
+  digits = number.bytes[..number.bytes.find_in(exponent_marks) else number.size]
+  not digits.any(digit => digit is '1'..='9')
 }
 
 fn parse_mass(field: Str) -> Mass {

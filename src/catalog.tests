@@ -22,6 +22,32 @@ test "a bad line is named" {
   expect parse(each("0 0 0", "0 0 -1", "0 0 1e51")) fails :bad_line(1, :bad_mass)
 }
 
+test "a coordinate that's too small for a float is refused, and isn't loaded as 0" {
+  tiny = each("1e-400", "-1E-400", "0.01e-323", "1e-99999999999999999999", "0.{"0".repeat(400)}9")
+  expect parse("1 1\n{each("{tiny} 1", "1 {tiny}")}") fails :bad_line(2, :bad_coordinate)
+  expect parse("1 1 {tiny}") fails :bad_line(1, :bad_mass)
+}
+
+test "0 can be written in any way" {
+  zero = each("0", "-0", "+.0", "0.000", "0e-400", "0.0E+19")
+  expect parse("{zero} 1") == [Star { x: 0.0, y: 1.0, mass: 1.0 }]
+}
+
+test "at every power of ten, a number is loaded at its size or refused" {
+  for power in -450..=450 {
+    number = "3e{power}"
+    if -50 <= power < 50 {
+      star = parse("-{number} {number} {number}")[0]
+      expect (star.mass / 10.0.powi(power)).is_near(3.0, 1e-12)
+      expect star.x == -star.mass and star.y == star.mass
+    } else {
+      for line in ["-{number} 1 1", "1 {number} 1", "1 1 {number}"] {
+        expect parse(line) fails :bad_line(1, _)
+      }
+    }
+  }
+}
+
 test "there has to be a star" {
   expect parse(each("", "# nothing\n", "x y\n")) fails :no_stars
 }
