@@ -2,6 +2,8 @@
 import ./gravity { Coordinate, Mass, Star, Stars }
 
 pub table Problem | message: LogLine {
+  not_text        | "it isn't UTF-8 text"
+  bare_return     | "a line has to end with LF or CR LF, and not with CR alone"
   wrong_columns   | "expected x and y, or x, y and mass"
   uneven_columns  | "it has more or fewer columns than the lines above"
   not_a_number    | "something here isn't a number"
@@ -23,10 +25,10 @@ pub Error is Shown {
 const byte_order_mark = "\u{feff}"
 const exponent_marks = ascii_set("eE")
 
-pub fn parse(text: Str) -> Stars {
+pub fn parse(contents: [u8]) -> Stars {
   var stars = List<Star>(), columns: Size? = none
-  for at, line in text.trim_prefix(byte_order_mark).lines() {
-    fields = fields_of(line)
+  for at, line in (contents.strip_prefix(byte_order_mark) else contents).lines() {
+    fields = fields_of(line) catch problem { fail Error.bad_line(at + 1, problem) }
     if fields.is_empty() { continue }
     if columns is some(expected) and fields.size != expected {
       fail Error.bad_line(at + 1, :uneven_columns)
@@ -44,8 +46,12 @@ pub fn parse(text: Str) -> Stars {
 }
 
 // A line with a comma is split only there, so that "1,5 2" isn't taken for three numbers.
-fn fields_of(line: Str) -> List<Str> {
-  (content, _) = line.cut('#')
+fn fields_of(line: [u8]) -> List<Str> {
+  text = line.utf8() else fail Problem.not_text
+
+  // An editor shows what follows a CR as another line, which a comment here would swallow.
+  if text.trim().has('\r') { fail Problem.bare_return }
+  (content, _) = text.cut('#')
   if content.has(',') {
     content.split(',').map(field => field.trim())
   } else {

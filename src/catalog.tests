@@ -48,10 +48,54 @@ test "at every power of ten, a number is loaded at its size or refused" {
   }
 }
 
+test "no star is lost in a comment whose line ends with CR alone" {
+  expect parse("1 2 # the first\r3 4\r5 6\r") fails :bad_line(1, :bare_return)
+  expect parse("1 2\n# the second\r3 4\n") fails :bad_line(2, :bare_return)
+  expect parse("1\r2") fails :bad_line(1, :bare_return)
+  expect parse(each("1 2\r\r\n3 4\r", "1 2\n\r3 4\n\r")).size == 2
+}
+
+test "a line that isn't UTF-8 is named" {
+  latin_1: List<u8> = [0xf6]
+  expect parse(concat(["1 2\n\n3 4 # Gr", latin_1, "sse\n"])) fails :bad_line(3, :not_text)
+}
+
+type Line = star(Star) | commented(Star) | comment | blank | bad
+
+test "every line's star is loaded in order, or the first bad line is named" (lines: List<Line>) {
+  var stars = List<Star>(), text = each("", "x y mass\n", "\u{feff}X, Y, M\n")
+  lines_above = text.count("\n")
+  ending = each("\n", "\r\n")
+  for line in lines {
+    if line is :star(star) | :commented(star) { stars.push(star) }
+    text.add(match line {
+      :star(star) => "{star.x} {star.y} {star.mass}"
+      :commented(star) => " {star.x},{star.y}, {star.mass}# 7, 8"
+      :comment => "#1 2 3"
+      :blank => " "
+      :bad => "1 1 0"
+    })
+
+    text.add(ending)
+  }
+
+  if lines.find(:bad) is some(at) {
+    expect parse(text) fails :bad_line(number, :bad_mass) and number == lines_above + at + 1
+  } else if stars.is_empty() {
+    expect parse(text) fails :no_stars
+  } else {
+    expect parse(text) == stars
+  }
+}
+
 test "there has to be a star" {
   expect parse(each("", "# nothing\n", "x y\n")) fails :no_stars
 }
 
 test "any text is read or refused" (text: Text) {
   _ = parse(text) catch _ { return }
+}
+
+test "any bytes are read or refused" (contents: List<u8>) {
+  _ = parse(contents) catch _ { return }
 }

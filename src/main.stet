@@ -26,7 +26,7 @@ Options is cli.Cli { file as "FILE", shape as "--shape", stars as "-n --stars" }
 const time_to_stop = 5s
 
 fn load(path: Path) -> StarFile {
-  stars = catalog.parse(io.read_text(path))
+  stars = catalog.parse(io.read(path))
   shown = "{path.display()}"
   (whole, last_name) = shown.cut_last('/')
   StarFile { name: last_name else whole, stars: Frozen.of(stars) }

@@ -54,6 +54,13 @@ test "a bad file is refused before the screen opens" {
   expect Log.lines.any(line => line.contains("line 2: a mass has to be"))
 }
 
+test "a file that isn't UTF-8 is refused with its line" {
+  run_as_written()
+  Env.arguments = ["bad.txt"]
+  Fs.files["bad.txt"] = ['1', ' ', '2', '\n', 0xff]
+  expect main() == 2 and Log.lines.any(line => line.contains("line 2: it isn't UTF-8 text"))
+}
+
 test "a missing file, or no stars to generate, is refused" {
   run_as_written()
   Env.arguments = each(["missing.txt"], ["--stars=0"], ["--shape=cube"])
