@@ -15,7 +15,7 @@
 6. A file's stars are all loaded as written, or the file is refused with the line at fault.
 
 ## Other rules
-- The outermost square is the smallest that holds all the stars, centered on them. If they're all at one place, its side is 1.
+- The outermost square is the smallest that holds all the stars, centered on them. If they're all at one place, its side is 1, or 1e-15 of the larger coordinate if that's more.
 - A star on a dividing line belongs to the east or the north of it. The walk goes depth first: northwest, northeast, southwest, southeast.
 - A square with one star isn't tested, and an empty one isn't a step.
 - Stars at one place, or too close for a 64-bit float to divide their square, share a last square. It's tested like any other, and if it's opened they count one by one.

@@ -6,7 +6,7 @@ pub data Square { left: F64, right: F64, bottom: F64, top: F64 }
 
 pub type Quadrant = northwest | northeast | southwest | southeast
 
-// Returns the smallest square that holds the points, centered on them. A lone place gets side 1.
+// Returns the smallest square that holds the points, centered on them.
 pub fn Square.around(points: [Vector]) -> Square {
   require not points.is_empty()
 
@@ -17,7 +17,7 @@ pub fn Square.around(points: [Vector]) -> Square {
   }
 
   extent = high.minus(low)
-  side = if extent == vector.zero { 1.0 } else { max(extent.x, extent.y) }
+  side = if extent == vector.zero { lone_side(low) } else { max(extent.x, extent.y) }
   margin = Vector { x: side - extent.x, y: side - extent.y }.times(0.5)
   Square {
     left: low.x - margin.x,
@@ -26,6 +26,9 @@ pub fn Square.around(points: [Vector]) -> Square {
     top: high.y + margin.y,
   }
 }
+
+// Returns 1, unless the place is so far out that edges that close to it would round onto it.
+fn lone_side(place: Vector) -> F64 { max(1.0, 1e-15 * max(place.x.abs(), place.y.abs())) }
 
 // Rounding can make one side a little longer, and the longer one is the safer to test.
 pub fn Square.side(self) -> F64 { max(@right - @left, @top - @bottom) }

@@ -202,6 +202,11 @@ test "a lone star, and stars at one place" {
   expect twins.press(end_key).contains("It's at the very same place")
 }
 
+test "a lone place is on the map, however far out it is" {
+  text = loaded(each("3e20 -1e20", "0 1e50\n0 1e50", "1e50 1e50\n1e50 1e50")).press(each("1", "2"))
+  expect map_of(text).contains("@") and not text.contains("s=0,")
+}
+
 test "new stars start a new walk at the same threshold" {
   var screen = generated(clumps)
   text = screen.press("2+#200\r{end_key}gr[")
