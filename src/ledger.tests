@@ -1,5 +1,7 @@
 import ./gravity { StarId, Stars }
+import ./model
 import ./samples
+import ./scatter { Recipe, Shape }
 import ./tree { Tree }
 import ./walk { Threshold }
 
@@ -44,6 +46,38 @@ test "the totals match the direct sum" (grid: samples.GridStars, pick: u8, at: T
   expect total.exact.distance_to(direct) < 1e-6
   expect total.used.minus(total.error).distance_to(direct) < 1e-6
   expect ledger.entries.last()?.so_far == total and total_of(ledger.walk) == total
+}
+
+fn expect_same_sum(tally: Tally, visits: [model.Visit]) {
+  due = model.sum(visits)
+  gross = visits.sum(visit => model.size_of(visit.used))
+  expect tally.gross.is_near(gross, 1e-9 * gross)
+  expect tally.used.distance_to(due.used) <= 1e-9 * gross
+  expect tally.exact.distance_to(due.exact) <= 1e-9 * gross
+  expect tally.error.distance_to(due.error) <= 1e-9 * gross
+  expect (tally.stars, tally.groups, tally.singles, tally.tests)
+    == (due.stars, due.groups, due.singles, due.tests)
+}
+
+test "each step, and each sum so far, is a plain Barnes-Hut's" (
+  shape: Shape,
+  seed: Int,
+  pick: u8,
+  threshold: Threshold,
+) {
+  stars = scatter.generate(Recipe { shape, count: each(2, 7, 60), seed })
+  chosen = Int(pick) % stars.size
+  ledger = ledger_of(stars, chosen, threshold.twentieths)
+  visits = model.visits(stars, chosen, threshold.twentieths)
+  expect ledger.walk.steps.map(step => step.node.members) == visits.map(visit => visit.members)
+  for at, entry in ledger.entries {
+    expect_same_sum(entry.added, visits[at..=at])
+    expect_same_sum(entry.so_far, visits[..=at])
+  }
+
+  expect_same_sum(ledger.total, visits)
+  expect ledger.worst.map(at => ledger.walk.steps[at].node.members)
+    == model.worst(visits).map(visit => visit.members)
 }
 
 test "the worst list has every group, largest error first" (grid: samples.GridStars) {
