@@ -1,36 +1,11 @@
-// A Session runs the view with no terminal.
-import ./catalog
+// What the keys do. What each pane and the map show is tested beside them.
 import ./gravity { Stars }
 import ./ledger { Ledger }
 import ./samples
 import ./scatter { Recipe }
-import ./source { Source, StarFile }
+import ./screens { Screen, clumps, end_key, generated, left_key, loaded, showing }
 import ./tree { Tree }
 import ./walk { Walk }
-
-const clumps = Recipe { shape: :clumps, count: 200, seed: 1 }
-const left_key = "\x1b[D"
-const end_key = "\x1b[F"
-
-type Screen { app: App, session: ui.Session }
-
-fn Screen.new(take app: App) -> Screen { Screen { app, session: ui.Session.new((80, 24)) } }
-
-fn generated(recipe: Recipe) -> Screen { Screen(App(Source(recipe))) }
-
-fn showing(stars: Stars) -> Screen {
-  file = StarFile { name: "mine.txt", stars: Frozen.of(stars) }
-  Screen(App(Source(Recipe { ..clumps, count: 10 }, file)))
-}
-
-fn loaded(text: Str) -> Screen { showing(catalog.parse(text)) }
-
-// Returns the text on the screen after these keys are typed.
-fn Screen.press(edit self, keys: Str) -> Text {
-  @session.send_keys(keys)
-  edit app = @app
-  @session.render((edit provider) => with ui.View = edit provider { show(edit app) }).text()
-}
 
 test "each step divides the stars one level further" {
   var screen = generated(clumps)

@@ -1,0 +1,94 @@
+// The whole screen with no terminal, for other modules' tests.
+import extra/term_ui as ui
+import extra/tui { Frame, Style }
+import ./app { App }
+import ./catalog
+import ./gravity { StarId, Stars }
+import ./model { Visit }
+import ./scatter { Recipe }
+import ./source { Source, StarFile }
+import ./view
+import ./widgets { pane_width }
+
+pub const clumps = Recipe { shape: :clumps, count: 200, seed: 1 }
+pub const left_key = "\x1b[D"
+pub const end_key = "\x1b[F"
+
+pub data Screen { app: App, session: ui.Session }
+
+pub fn Screen.new(take app: App) -> Screen { Screen { app, session: ui.Session.new((80, 24)) } }
+
+pub fn generated(recipe: Recipe) -> Screen { Screen(App(Source(recipe))) }
+
+pub fn showing(stars: Stars) -> Screen {
+  file = StarFile { name: "mine.txt", stars: Frozen.of(stars) }
+  Screen(App(Source(Recipe { ..clumps, count: 10 }, file)))
+}
+
+pub fn loaded(text: Str) -> Screen { showing(catalog.parse(text)) }
+
+fn Screen.frame_after(edit self, keys: Str) -> Frame {
+  @session.send_keys(keys)
+  edit app = @app
+  @session.render((edit provider) => with ui.View = edit provider { view.show(edit app) })
+}
+
+// Returns the text on the screen after these keys are typed.
+pub fn Screen.press(edit self, keys: Str) -> Text { @frame_after(keys).text() }
+
+pub data Cell { glyph: Char, style: Style }
+
+pub data Row { cells: List<Cell> }
+
+pub fn Row.text(self) -> Text { @cells.map(cell => "{cell.glyph}").join("") }
+
+// Returns the text with single spaces, and without a heading's rule or a list's scroll bar.
+pub fn Row.words(self) -> Text {
+  @text().replace("─", "").replace("┃", "").words().list().join(" ")
+}
+
+pub fn Row.is_selected(self) -> Bool { @cells[0].style.reverse }
+
+// `map` is without its border and its legend.
+pub data Parts { header: Row, map: List<Row>, legend: Row, pane: List<Row> }
+
+// Returns the screen's cells after these keys are typed.
+pub fn Screen.look(edit self, keys: Str) -> Parts {
+  frame = @frame_after(keys)
+  rows = frame.runs().map(runs => {
+    var cells =
+      runs.flat_map(run => run.text.char_list().map(glyph => Cell { glyph, style: run.style }))
+    cells.grow_to(frame.columns, Cell { glyph: ' ', style: Style {} })
+    cells
+  })
+
+  pane_left = frame.columns - pane_width
+  Parts {
+    header: Row { cells: rows[0] },
+    map: rows[2..rows.size - 3].map(row => Row { cells: row[1..pane_left - 2] }),
+    legend: Row { cells: rows[rows.size - 3][1..pane_left - 2] },
+    pane: rows[1..rows.size - 1].map(row => Row { cells: row[pane_left..] }),
+  }
+}
+
+// Stars, a chosen one and a threshold, which can be put on the screen and given to the model.
+pub data Case { recipe: Recipe, chosen: StarId, twentieths: Int }
+
+// The last has a square that passes the test although it holds the chosen star.
+pub const cases: List<Case> = [
+  Case { recipe: clumps, chosen: 0, twentieths: 10 },
+  Case { recipe: Recipe { shape: :spiral, count: 40, seed: 2 }, chosen: 39, twentieths: 7 },
+  Case { recipe: Recipe { shape: :even, count: 60, seed: 3 }, chosen: 22, twentieths: 38 },
+]
+
+pub fn Case.stars(self) -> Stars { scatter.generate(@recipe) }
+
+pub fn Case.visits(self) -> List<Visit> { model.visits(@stars(), @chosen, @twentieths) }
+
+// Gets there by keys, so that anything left over from the first star or threshold would show.
+pub fn Case.screen(self) -> Screen {
+  var screen = generated(@recipe)
+  shift = if @twentieths < 10 { "-" } else { "+" }
+  _ = screen.press("#{@chosen + 1}\r{shift.repeat((@twentieths - 10).abs())}")
+  screen
+}

@@ -1,0 +1,88 @@
+// The charts and the list are read off the screen, and compared with what the model works out.
+import ./model { size_of }
+import ./screens { Case, Row, cases }
+
+// Returns each bar's height in eighths of a row. A bar has to stand on the bottom row, with no gap.
+fn bar_heights(rows: [Row]) -> List<Int> {
+  blocks = " ▁▂▃▄▅▆▇█".char_list()
+  List.filled_by(41, column => {
+    parts = rows.map(row => blocks.find(row.cells[column].glyph) else panic("it isn't a bar"))
+    for upper in 0..parts.size - 1 { expect parts[upper] == 0 or parts[upper + 1] == 8 }
+    parts.sum()
+  })
+}
+
+fn sums_by_threshold(case: Case) -> List<model.Sum> {
+  List.filled_by(41, twentieths => model.sum(Case { ..case, twentieths }.visits()))
+}
+
+test "each threshold's bar stands as high as its share of the direct sum's work" {
+  case = each(cases)
+  heights = bar_heights(case.screen().look("3").pane[1..4])
+  expect heights[0] == 24
+  expect heights
+    == sums_by_threshold(case).map(sum => (24 * (sum.groups + sum.singles)).ceil_div(sum.stars))
+}
+
+test "each threshold's bar stands as high as its error, on a log scale from 0.001% to 100%" {
+  case = each(cases)
+  heights = bar_heights(case.screen().look("3").pane[5..8])
+  for twentieths, sum in sums_by_threshold(case) {
+    // A bar has an eighth for each of these marks that the error is above. Any error gets the
+    // first.
+    marks =
+      List.filled_by(24, mark => if mark == 0 { 0.0 } else { 1e-5 * 1e5.pow(F64(mark) / 24.0) })
+    expect heights[twentieths] == marks.count(mark => sum.share(sum.error) > mark)
+  }
+}
+
+test "the charts and the axis mark the current threshold" {
+  case = each(cases)
+  pane = case.screen().look("3").pane
+  for row in pane[1..4] + pane[5..9] {
+    expect row.cells.map(cell => cell.style.color == :yellow)
+      == List.filled_by(41, column => column == case.twentieths)
+  }
+
+  // The last label ends at its column, and the others are centered on theirs.
+  under = pane[8].cells
+  for (column, label) in [(0, "0"), (9, "0.5"), (19, "1.0"), (29, "1.5"), (38, "2.0")] {
+    expect Row { cells: under[column..column + label.size] }.text() == label
+  }
+}
+
+test "the headings and the top line give the work and the error at this threshold" {
+  case = each(cases)
+  sum = model.sum(case.visits())
+  pulls = sum.groups + sum.singles
+  error = percent(sum.share(sum.error))
+  parts = case.screen().look("3")
+  expect parts.pane[0].words() == "Work: {pulls} pulls, not {case.recipe.count - 1}"
+  expect parts.pane[4].words() == "Error: {error} of the net (log scale)"
+  expect parts.pane[9].words() == "{sum.groups} groups + {sum.singles} alone, {sum.tests} tests"
+
+  tenths = 1000 * (sum.stars - pulls) / sum.stars
+  theta = (F64(case.twentieths) * 0.05).to_fixed(2)
+  expect parts.header.words()
+    .ends_with("#{case.chosen + 1} θ = {theta} saved {tenths / 10}.{tenths % 10}% error {error}")
+}
+
+test "each group is listed by its error, as a share of its own pull and then of the net" {
+  case = each(cases)
+  visits = case.visits()
+  var screen = case.screen()
+  for rank, group in model.worst(visits) {
+    pane = screen.look(if rank == 0 { "3" } else { " " }).pane
+    expect pane[11].words() == "stars s/d of pull of net"
+    of_pull = percent(size_of(group.error()) / size_of(group.exact))
+    of_net = percent(model.sum(visits).share(group.error()))
+    expect pane[12..].filter(row => row.is_selected()).map(row => row.words())
+      == ["{rank + 1} {group.members.size} {numbers.ratio(group.ratio())} {of_pull} {of_net}"]
+  }
+}
+
+test "the two shares, worked out by hand" {
+  // The pair's error is 1/6² + 1/8² - 2/7², beside its pull of 0.0434 and a net force of 1.001.
+  pane = screens.loaded("0 0 1\n0 -5 25\n6 0 1\n8 0 1").look("3++").pane
+  expect pane[12].words() == "1 2 0.571 5.96% 0.26%"
+}
