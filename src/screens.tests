@@ -85,10 +85,15 @@ pub fn Case.stars(self) -> Stars { scatter.generate(@recipe) }
 
 pub fn Case.visits(self) -> List<Visit> { model.visits(@stars(), @chosen, @twentieths) }
 
+// Returns the keys that go from the first star and threshold to these.
+pub fn Case.keys(self) -> Text {
+  shift = if @twentieths < 10 { "-" } else { "+" }
+  "#{@chosen + 1}\r{shift.repeat((@twentieths - 10).abs())}"
+}
+
 // Gets there by keys, so that anything left over from the first star or threshold would show.
 pub fn Case.screen(self) -> Screen {
   var screen = generated(@recipe)
-  shift = if @twentieths < 10 { "-" } else { "+" }
-  _ = screen.press("#{@chosen + 1}\r{shift.repeat((@twentieths - 10).abs())}")
+  _ = screen.press(@keys())
   screen
 }

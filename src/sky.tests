@@ -1,0 +1,231 @@
+// At every step, each cell of the map is compared with what the model puts there.
+import ./camera { Camera }
+import ./gravity { Stars }
+import ./model { Area, Visit }
+import ./samples
+import ./screens { Case, Cell, Parts, Screen, cases }
+import ./vector { Vector }
+
+// Two stars in the corners make each square's edges exact, so the model puts them in the same
+// cells.
+fn framed(case: Case) -> (Stars, Screen) {
+  stars = case.stars() + samples.at([(-128.0, -128.0), (128.0, 128.0)])
+  var screen = screens.showing(stars)
+  _ = screen.press(case.keys())
+  (stars, screen)
+}
+
+// A column and a row.
+type Place = (Int, Int)
+
+// On a screen of 80 by 24 the map has 36 columns and 19 rows, and its span covers 34 by 17.
+fn place_of(point: Vector, camera: Camera) -> Place {
+  column = 18.0 + 34.0 * (point.x - camera.middle.x) / camera.span
+  row = 9.5 - 17.0 * (point.y - camera.middle.y) / camera.span
+  (column.floor().to_int_clamped(), row.floor().to_int_clamped())
+}
+
+data Block { left: Int, top: Int, right: Int, bottom: Int, middle: Place }
+
+fn block_of(area: Area, camera: Camera) -> Block {
+  corner = Vector { x: area.side / 2.0, y: -area.side / 2.0 }
+  (left, top) = place_of(area.middle.minus(corner), camera)
+  (right, bottom) = place_of(area.middle.plus(corner), camera)
+  Block { left, top, right, bottom, middle: place_of(area.middle, camera) }
+}
+
+fn Block.covers(self, place: Place) -> Bool {
+  @left <= place.0 <= @right and @top <= place.1 <= @bottom
+}
+
+fn Block.encloses(self, place: Place) -> Bool {
+  @left < place.0 < @right and @top < place.1 < @bottom
+}
+
+// A square that's all in one cell has no lines.
+fn Block.has_edge_at(self, place: Place) -> Bool {
+  @covers(place) and not @encloses(place) and (@left < @right or @top < @bottom)
+}
+
+fn Block.has_cross_at(self, place: Place) -> Bool {
+  @covers(place) and (place.0 == @middle.0 or place.1 == @middle.1)
+}
+
+// What the map should show. Colors go by their names in the legend.
+data Picture {
+  camera: Camera,
+  field: Block,
+  marks: Map<Place, Char> = Map(),
+  stars: Map<Place, Text> = Map(),
+  divided: List<Block> = [],
+  shaded: List<(Block, Color)> = [],
+  heavy: Block? = none,
+  // The cells that the line for d passes through, in order.
+  line: List<Place> = [],
+}
+
+fn Picture.new(camera: Camera, visits: [Visit]) -> Picture {
+  Picture { camera, field: block_of(visits[0].area, camera) }
+}
+
+fn Picture.color_stars(edit self, stars: Stars, visit: Visit, name: Str) {
+  for id in visit.members { @stars[place_of(stars[id].position(), @camera)] = name }
+}
+
+fn Picture.divide(edit self, area: Area) {
+  if 17.0 * area.side / @camera.span >= 3.0 { @divided.push(block_of(area, @camera)) }
+}
+
+fn Picture.take_steps(edit self, stars: Stars, taken: [Visit]) {
+  for visit in taken {
+    match visit.kind {
+      :own | :opened => @divide(visit.area)
+      :group => {
+        @color_stars(stars, visit, "grouped")
+        @shaded.push((block_of(visit.area, @camera), group_shade))
+      }
+      :alone => @color_stars(stars, visit, "alone")
+      :itself => {}
+    }
+  }
+}
+
+fn Picture.point_out(edit self, star: Vector, visit: Visit) {
+  @heavy = block_of(visit.area, @camera)
+  @marks[place_of(visit.center, @camera)] = '+'
+  @line = List.filled_by(1001, at => {
+    place_of(star.plus(visit.center.minus(star).times(F64(at) / 1000.0)), @camera)
+  })
+
+  @line.dedup()
+}
+
+fn color_named(parts: Parts, name: Str) -> Color {
+  (before, some(_)) = parts.legend.text().cut_text(name) else panic("{name} isn't in the legend")
+  parts.legend.cells[before.char_count()].style.color
+}
+
+fn Cell.is_dots(self) -> Bool { 0x2800 < Int(@glyph) <= 0x28ff }
+
+fn Cell.is_heavy(self) -> Bool { "╹╺┗╻┃┏┣╸┛━┻┓┫┳╋".char_list().has(@glyph) }
+
+fn is_beside(a: Place, b: Place) -> Bool { (a.0 - b.0).abs() <= 1 and (a.1 - b.1).abs() <= 1 }
+
+fn Picture.expect_cell(self, parts: Parts, place: Place) {
+  cell = parts.map[place.1].cells[place.0]
+  shade = @shaded.last_where(((block, _)) => block.encloses(place) or block.middle == place)
+  expect (place, cell.style.background) == (place, shade.map(((_, color)) => color) else plot.sky)
+  if @marks.get(place) is some(mark) {
+    expect (place, cell.glyph) == (place, mark)
+  } else if @heavy is some(block) and block.has_edge_at(place) {
+    expect (place, cell.is_heavy()) == (place, true)
+  } else if @stars.get(place) is some(name) {
+    expect (place, cell.is_dots(), cell.style.color) == (place, true, color_named(parts, name))
+  } else if cell.is_dots() {
+    expect (place, cell.style.color, @line.has(place)) == (place, highlight, true)
+  } else {
+    is_ruled = @field.has_edge_at(place) or @divided.any(block => block.has_cross_at(place))
+    glyphs = if is_ruled { "╵╶└╷│┌├╴┘─┴┐┤┬┼" } else { " " }
+    expect (place, glyphs.char_list().has(cell.glyph)) == (place, true)
+  }
+}
+
+fn Picture.expect_shown(self, parts: Parts) {
+  expect parts.map.size == 19 and parts.map[0].cells.size == 36
+  for row in 0..19 {
+    for column in 0..36 { @expect_cell(parts, (column, row)) }
+  }
+
+  // The chosen star and the heavy square are never out of sight.
+  sight = Block { left: 0, top: 0, right: 35, bottom: 18, middle: (18, 9) }
+  expect @marks.any((place, mark) => mark == '@' and sight.covers(place))
+  if @heavy is some(block) {
+    expect sight.covers((block.left, block.top)) and sight.covers((block.right, block.bottom))
+  }
+
+  // The line is dotted, so it may miss a cell that it only grazes, but it has no longer gap.
+  drawn = @line.filter(place => {
+    cell = parts.map[place.1].cells[place.0]
+    cell.is_dots() or cell.is_heavy() or @marks.has(place)
+  })
+
+  expect @line.all(place => drawn.any(other => is_beside(place, other)))
+}
+
+test "the tree's map has the squares of the levels so far, and the stars that they settle" {
+  (stars, opened) = framed(each(cases))
+  var screen = opened
+
+  // At a threshold of 0, the walk meets every square.
+  squares = model.visits(stars, 0, 0)
+  for level in 0..screen.app.levels.size {
+    parts = screen.look(if level == 0 { "1" } else { " " })
+    var picture = Picture(screen.app.camera(), squares)
+    for square in squares.filter(square => square.area.depth <= level) {
+      if square.members.size == 1 {
+        picture.color_stars(stars, square, "settled")
+      } else if square.area.depth == level {
+        picture.color_stars(stars, square, "sharing")
+      } else {
+        picture.divide(square.area)
+      }
+    }
+
+    picture.marks[place_of(screen.app.walk().star().position(), picture.camera)] = '@'
+    picture.expect_shown(parts)
+  }
+}
+
+test "the walk's map has just the steps taken, and a line to this one's center of mass" {
+  set_time_limit(120s)
+  case = each(cases)
+  (stars, opened) = framed(case)
+  var screen = opened
+  star = stars[case.chosen].position()
+  visits = model.visits(stars, case.chosen, case.twentieths)
+  for at, visit in visits {
+    parts = screen.look(if at == 0 { "2" } else { " " })
+    var picture = Picture(screen.app.camera(), visits)
+    picture.color_stars(stars, visits[0], "to do")
+    picture.take_steps(stars, visits[..=at])
+    picture.point_out(star, visit)
+    picture.marks[place_of(star, picture.camera)] = '@'
+    picture.expect_shown(parts)
+  }
+}
+
+test "the threshold's map numbers the five worst groups, and points out the selected one" {
+  set_time_limit(120s)
+  case = each(cases)
+  (stars, opened) = framed(case)
+  var screen = opened
+  star = stars[case.chosen].position()
+  visits = model.visits(stars, case.chosen, case.twentieths)
+  worst = model.worst(visits)
+  for selected, group in worst {
+    parts = screen.look(if selected == 0 { "3" } else { " " })
+    var picture = Picture(screen.app.camera(), visits)
+    picture.take_steps(stars, visits)
+    picture.point_out(star, group)
+    for rank, ranked in reverse worst.first_items(5) {
+      picture.shaded.push((block_of(ranked.area, picture.camera), worst_shade))
+      picture.marks[place_of(ranked.center, picture.camera)] = "12345".char_list()[rank]
+    }
+
+    picture.marks[place_of(star, picture.camera)] = '@'
+    picture.expect_shown(parts)
+  }
+}
+
+test "no two things in a legend share a color, with each other or with the line for d" {
+  (key, names) = each(
+    ("1", "star,sharing,settled"),
+    ("2", "star,to do,alone,grouped"),
+    ("3", "star,alone,grouped,worst"),
+  )
+
+  parts = screens.generated(screens.clumps).look(key)
+  colors = names.split(',').map(name => color_named(parts, name)) + [highlight, plot.sky]
+  expect colors.all(color => colors.count(other => other == color) == 1)
+  expect group_shade != worst_shade and not [group_shade, worst_shade].has(plot.sky)
+}
