@@ -37,15 +37,40 @@ pub fn Star.exact_pull_from(self, stars: [Star], members: [StarId]) -> Vector {
 // Returns the members' whole mass, at their center of mass.
 pub fn combine(stars: [Star], members: [StarId]) -> PointMass {
   require not members.is_empty()
+  claim is_mass_of(result, stars, members)
 
   // Measuring from a member keeps the digits of a small clump that's far from the origin.
   origin = stars[members[0]].position()
   var mass = 0.0, moment = vector.zero
-  for id in members {
+  for at, id in members {
+    invariant every done in members[..at] { done < stars.size }
+    invariant identical(mass, members[..at].sum(done => stars[done].mass))
+    invariant identical(
+      moment.x,
+      members[..at].sum(done => (stars[done].x - origin.x) * stars[done].mass),
+    )
+    invariant identical(
+      moment.y,
+      members[..at].sum(done => (stars[done].y - origin.y) * stars[done].mass),
+    )
+
     star = stars[id]
     mass += star.mass
     moment = moment.plus(star.position().minus(origin).times(star.mass))
   }
 
   PointMass { position: origin.plus(moment.times(1.0 / mass)), mass }
+}
+
+// The mass is the members' sum. The position is the first member's, plus the average of the
+// members' offsets from it, weighted by their masses.
+pub spec fn is_mass_of(point: PointMass, stars: [Star], members: [StarId]) -> Bool {
+  if members.size == 0 or any id in members { id >= stars.size } { return false }
+  first = stars[members[0]]
+  mass = members.sum(id => stars[id].mass)
+  x_moment = members.sum(id => (stars[id].x - first.x) * stars[id].mass)
+  y_moment = members.sum(id => (stars[id].y - first.y) * stars[id].mass)
+  identical(point.mass, mass)
+    and identical(point.position.x, first.x + x_moment * (1.0 / mass))
+    and identical(point.position.y, first.y + y_moment * (1.0 / mass))
 }

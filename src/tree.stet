@@ -19,6 +19,14 @@ pub type Tree { pub readonly stars: Stars, pub readonly root: Frozen<Node> }
   // The outermost square has each star once.
   claim every id: StarId { @root.members.count_of(id) == Int(id < @stars.size) }
 
+  claim is_true_to(@root.value, @stars)
+
+// This square, and each one inside it, has the mass and the center of mass of its members.
+pub spec fn is_true_to(node: Node, stars: [Star]) -> Bool {
+  gravity.is_mass_of(node.combined, stars, node.members)
+    and every child in node.children { is_true_to(child.value, stars) }
+}
+
 pub fn Tree.new(take stars: Stars) -> Tree {
   claim identical(result.stars, stars)
 
@@ -30,6 +38,7 @@ pub fn Tree.new(take stars: Stars) -> Tree {
 
 fn build(stars: [Star], square: Square, depth: Size, take members: List<StarId>) -> Node {
   claim result.members == members
+  claim is_true_to(result, stars)
 
   var children = List<Frozen<Node>>()
   if square.can_divide() and not share_one_place(stars, members) {

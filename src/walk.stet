@@ -1,6 +1,6 @@
 // The walk down the tree for one star: each decision to open a square or treat it as one mass.
 import ./gravity { Star, StarId }
-import ./tree { Node, Tree }
+import ./tree { Node, Tree, is_true_to }
 
 // The opening threshold θ, from 0 to 2, counted in steps of 0.05.
 pub data Threshold { twentieths: Int } where 0 <= twentieths <= max_twentieths
@@ -55,6 +55,9 @@ pub type Walk {
   claim every step in @steps {
     is_justified(step, @tree.stars[@chosen], @chosen, @threshold)
   }
+
+  // The mass and the center that a step uses are those of the stars in its square.
+  claim every step in @steps { is_true_to(step.node.value, @tree.stars) }
 
 spec fn times_counted(steps: [Step], id: StarId) -> Int {
   steps.sum(step => match step.decision {
@@ -129,6 +132,13 @@ fn visit(
 
   claim if every step in old steps { is_justified(step, star, chosen, threshold) } {
     every step in steps { is_justified(step, star, chosen, threshold) }
+  }
+
+  claim every stars: List<Star> {
+    if is_true_to(node.value, stars)
+        and every step in old steps { is_true_to(step.node.value, stars) } {
+      every step in steps { is_true_to(step.node.value, stars) }
+    }
   }
 
   // A lone star is already one mass, so there's nothing to decide.
