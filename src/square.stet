@@ -6,12 +6,22 @@ pub data Square { left: F64, right: F64, bottom: F64, top: F64 }
 
 pub type Quadrant = northwest | northeast | southwest | southeast
 
+// The edges count as inside.
+pub spec fn Square.holds(self, x: F64, y: F64) -> Bool {
+  @left <= x <= @right and @bottom <= y <= @top
+}
+
 // Returns the smallest square that holds the points, centered on them.
 pub fn Square.around(points: [Vector]) -> Square {
   require not points.is_empty()
+  proved require every point in points { point.x.abs() <= 1e50 and point.y.abs() <= 1e50 }
+  claim every point in points { result.holds(point.x, point.y) }
 
   var low = points[0], high = points[0]
-  for point in points {
+  for at, point in points {
+    invariant -1e50 <= low.x <= high.x <= 1e50 and -1e50 <= low.y <= high.y <= 1e50
+    invariant every done in points[..at] { low.x <= done.x <= high.x and low.y <= done.y <= high.y }
+
     low = Vector { x: min(low.x, point.x), y: min(low.y, point.y) }
     high = Vector { x: max(high.x, point.x), y: max(high.y, point.y) }
   }

@@ -21,10 +21,15 @@ pub type Tree { pub readonly stars: Stars, pub readonly root: Frozen<Node> }
 
   claim is_true_to(@root.value, @stars)
 
-// This square, and each one inside it, has the mass and the center of mass of its members.
+// This square, and each one inside it, is around its members and has their mass and center of mass.
 pub spec fn is_true_to(node: Node, stars: [Star]) -> Bool {
   gravity.is_mass_of(node.combined, stars, node.members)
+    and surrounds(node.square, stars, node.members)
     and every child in node.children { is_true_to(child.value, stars) }
+}
+
+spec fn surrounds(square: Square, stars: [Star], members: [StarId]) -> Bool {
+  every id in members { id < stars.size and square.holds(stars[id].x, stars[id].y) }
 }
 
 pub fn Tree.new(take stars: Stars) -> Tree {
@@ -37,6 +42,7 @@ pub fn Tree.new(take stars: Stars) -> Tree {
 }
 
 fn build(stars: [Star], square: Square, depth: Size, take members: List<StarId>) -> Node {
+  proved require surrounds(square, stars, members)
   claim result.members == members
   claim is_true_to(result, stars)
 

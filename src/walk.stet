@@ -56,7 +56,7 @@ pub type Walk {
     is_justified(step, @tree.stars[@chosen], @chosen, @threshold)
   }
 
-  // The mass and the center that a step uses are those of the stars in its square.
+  // The square, the mass and the center that a step uses are those of its stars.
   claim every step in @steps { is_true_to(step.node.value, @tree.stars) }
 
 spec fn times_counted(steps: [Step], id: StarId) -> Int {
@@ -68,8 +68,9 @@ spec fn times_counted(steps: [Step], id: StarId) -> Int {
 }
 
 spec fn is_justified(step: Step, star: Star, chosen: StarId, threshold: Threshold) -> Bool {
-  side = step.node.square.side()
-  distance = star.position().distance_to(step.node.combined.position)
+  (square, center) = (step.node.square, step.node.combined.position)
+  side = max(square.right - square.left, square.top - square.bottom)
+  distance = (center.x - star.x).hypot(center.y - star.y)
   due = OpeningTest { side, distance, threshold }
   is_far = side / distance < F64(threshold.twentieths) / 20.0
   is_own = step.node.members.has(chosen)
