@@ -29,9 +29,28 @@ pub fn Star.pull_from(self, source: PointMass) -> Vector {
 
 // Adds up the pulls of `members`, one by one.
 pub fn Star.exact_pull_from(self, stars: [Star], members: [StarId]) -> Vector {
+  claim identical(result, sum_of_pulls(self, stars, members))
+
   var total = vector.zero
-  for id in members { total = total.plus(@pull_from(stars[id].point_mass())) }
+  for at, id in members {
+    invariant identical(total, sum_of_pulls(self, stars, members[..at]))
+
+    total = total.plus(@pull_from(stars[id].point_mass()))
+  }
+
   total
+}
+
+pub spec fn pull_of(star: Star, stars: [Star], id: StarId) -> Vector {
+  source = stars.get(id) else return Vector { x: 0.0, y: 0.0 }
+  star.pull_from(PointMass { position: Vector { x: source.x, y: source.y }, mass: source.mass })
+}
+
+pub spec fn sum_of_pulls(star: Star, stars: [Star], members: [StarId]) -> Vector {
+  Vector {
+    x: members.sum(id => pull_of(star, stars, id).x),
+    y: members.sum(id => pull_of(star, stars, id).y),
+  }
 }
 
 // Returns the members' whole mass, at their center of mass.

@@ -47,7 +47,54 @@ fn Tally.plus(self, other: Tally) -> Tally {
   }
 }
 
+// Only a group or a star alone pulls. An opened square doesn't, and nor does the chosen star.
+spec fn used_in(step: Step, star: Star, stars: [Star]) -> Vector {
+  match step.decision {
+    :group(_) => star.pull_from(step.node.combined)
+    :alone(id) => gravity.pull_of(star, stars, id)
+    :open_own(_) | :open_near(_) | :skip_self => vector.zero
+  }
+}
+
+spec fn exact_in(step: Step, star: Star, stars: [Star]) -> Vector {
+  if step.decision is not :group(_) { return used_in(step, star, stars) }
+  gravity.sum_of_pulls(star, stars, step.node.members)
+}
+
+spec fn error_in(step: Step, star: Star, stars: [Star]) -> Vector {
+  if step.decision is not :group(_) { return vector.zero }
+  (used, exact) = (used_in(step, star, stars), exact_in(step, star, stars))
+  Vector { x: used.x - exact.x, y: used.y - exact.y }
+}
+
+spec fn has_counts_of(tally: Tally, steps: [Step]) -> Bool {
+  tally.stars == walk.stars_counted(steps)
+    and tally.groups == steps.count(step => step.decision is :group(_))
+    and tally.singles == steps.count(step => step.decision is :alone(_))
+    and tally.tests
+      == steps.count(step => step.decision is :group(_) | :open_own(_) | :open_near(_))
+}
+
+spec fn is_tally_of(tally: Tally, step: Step, star: Star, stars: [Star]) -> Bool {
+  has_counts_of(tally, [step])
+    and identical(tally.used, used_in(step, star, stars))
+    and identical(tally.exact, exact_in(step, star, stars))
+    and identical(tally.error, error_in(step, star, stars))
+}
+
+pub spec fn is_sum_of(tally: Tally, steps: [Step], star: Star, stars: [Star]) -> Bool {
+  has_counts_of(tally, steps)
+    and identical(tally.used.x, steps.sum(step => used_in(step, star, stars).x))
+    and identical(tally.used.y, steps.sum(step => used_in(step, star, stars).y))
+    and identical(tally.exact.x, steps.sum(step => exact_in(step, star, stars).x))
+    and identical(tally.exact.y, steps.sum(step => exact_in(step, star, stars).y))
+    and identical(tally.error.x, steps.sum(step => error_in(step, star, stars).x))
+    and identical(tally.error.y, steps.sum(step => error_in(step, star, stars).y))
+}
+
 fn tally_of(step: Step, star: Star, stars: [Star]) -> Tally {
+  claim is_tally_of(result, step, star, stars)
+
   match step.decision {
     :group(_) => {
       members = step.node.members
@@ -67,8 +114,12 @@ fn tally_of(step: Step, star: Star, stars: [Star]) -> Tally {
 
 // Returns the sum over the whole walk, without keeping each step's part.
 pub fn total_of(walk: Walk) -> Tally {
+  claim is_sum_of(result, walk.steps, walk.tree.stars[walk.chosen], walk.tree.stars)
+
   var total = Tally {}
-  for step in walk.steps {
+  for at, step in walk.steps {
+    invariant is_sum_of(total, walk.steps[..at], walk.tree.stars[walk.chosen], walk.tree.stars)
+
     total = total.plus(tally_of(step, walk.star(), walk.tree.stars))
   }
 
@@ -86,12 +137,25 @@ pub type Ledger {
   // The positions of the steps that are groups, largest error first.
   pub readonly worst: List<Size>,
 }
+  claim @entries.size == @walk.steps.size
+  claim every at, entry in @entries { is_entry_at(entry, @walk, at) }
+  claim is_sum_of(@total, @walk.steps, @walk.tree.stars[@walk.chosen], @walk.tree.stars)
+
+spec fn is_entry_at(entry: Entry, walk: Walk, at: Int) -> Bool {
+  stars = walk.tree.stars
+  0 <= at < walk.steps.size
+    and is_tally_of(entry.added, walk.steps[at], stars[walk.chosen], stars)
+    and is_sum_of(entry.so_far, walk.steps[..at + 1], stars[walk.chosen], stars)
+}
 
 pub fn Ledger.new(take walk: Walk) -> Ledger {
   claim identical(result.walk, walk)
 
   var entries = List<Entry>(), worst = List<Size>(), total = Tally {}
   for at, step in walk.steps {
+    invariant entries.size == at and every done, entry in entries { is_entry_at(entry, walk, done) }
+    invariant is_sum_of(total, walk.steps[..at], walk.tree.stars[walk.chosen], walk.tree.stars)
+
     added = tally_of(step, walk.star(), walk.tree.stars)
     total = total.plus(added)
     entries.push(Entry { added, so_far: total })

@@ -67,6 +67,14 @@ spec fn times_counted(steps: [Step], id: StarId) -> Int {
   })
 }
 
+pub spec fn stars_counted(steps: [Step]) -> Int {
+  steps.sum(step => match step.decision {
+    :group(_) => step.node.members.size
+    :alone(_) => 1
+    :open_own(_) | :open_near(_) | :skip_self => 0
+  })
+}
+
 spec fn is_justified(step: Step, star: Star, chosen: StarId, threshold: Threshold) -> Bool {
   (square, center) = (step.node.square, step.node.combined.position)
   side = max(square.right - square.left, square.top - square.bottom)
