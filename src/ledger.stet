@@ -1,7 +1,7 @@
 // The forces along a walk: what the method uses at each step, beside the exact answer.
 import ./gravity { Star }
 import ./vector { Vector }
-import ./walk { Step, Walk }
+import ./walk { Step, Walk, counts_all_but_one, stars_counted }
 
 // What one step adds, or the sum of several steps.
 pub data Tally {
@@ -68,7 +68,7 @@ spec fn error_in(step: Step, star: Star, stars: [Star]) -> Vector {
 }
 
 spec fn has_counts_of(tally: Tally, steps: [Step]) -> Bool {
-  tally.stars == walk.stars_counted(steps)
+  tally.stars == stars_counted(steps)
     and tally.groups == steps.count(step => step.decision is :group(_))
     and tally.singles == steps.count(step => step.decision is :alone(_))
     and tally.tests
@@ -115,7 +115,9 @@ fn tally_of(step: Step, star: Star, stars: [Star]) -> Tally {
 // Returns the sum over the whole walk, without keeping each step's part.
 pub fn total_of(walk: Walk) -> Tally {
   claim is_sum_of(result, walk.steps, walk.tree.stars[walk.chosen], walk.tree.stars)
+  claim result.stars == walk.tree.stars.size - 1
 
+  proof counts_all_but_one(walk)
   var total = Tally {}
   for at, step in walk.steps {
     invariant is_sum_of(total, walk.steps[..at], walk.tree.stars[walk.chosen], walk.tree.stars)
@@ -141,6 +143,23 @@ pub type Ledger {
   claim every at, entry in @entries { is_entry_at(entry, @walk, at) }
   claim is_sum_of(@total, @walk.steps, @walk.tree.stars[@walk.chosen], @walk.tree.stars)
 
+  // The total counts each of the other stars, and no more.
+  claim @total.stars == @walk.tree.stars.size - 1
+
+  // The worst groups are all of the groups, once each, and none ranks above one with more error.
+  claim every at: Size {
+    @worst.count_of(at) == Int(at < @walk.steps.size and @walk.steps[at].decision is :group(_))
+  }
+
+  claim every rank in 1..@worst.size {
+    not (error_size(@entries, @worst[rank - 1]) < error_size(@entries, @worst[rank]))
+  }
+
+spec fn error_size(entries: [Entry], at: Size) -> F64 {
+  entry = entries.get(at) else return 0.0
+  entry.added.error.x.hypot(entry.added.error.y)
+}
+
 spec fn is_entry_at(entry: Entry, walk: Walk, at: Int) -> Bool {
   stars = walk.tree.stars
   0 <= at < walk.steps.size
@@ -155,6 +174,9 @@ pub fn Ledger.new(take walk: Walk) -> Ledger {
   for at, step in walk.steps {
     invariant entries.size == at and every done, entry in entries { is_entry_at(entry, walk, done) }
     invariant is_sum_of(total, walk.steps[..at], walk.tree.stars[walk.chosen], walk.tree.stars)
+    invariant every done: Size {
+      worst.count_of(done) == Int(done < at and walk.steps[done].decision is :group(_))
+    }
 
     added = tally_of(step, walk.star(), walk.tree.stars)
     total = total.plus(added)
@@ -162,6 +184,7 @@ pub fn Ledger.new(take walk: Walk) -> Ledger {
     if step.decision is :group(_) { worst.push(at) }
   }
 
+  proof counts_all_but_one(walk)
   worst.sort_by(at => -entries[at].added.error.length())
   Ledger { walk, entries, total, worst }
 }

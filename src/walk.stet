@@ -1,4 +1,6 @@
 // The walk down the tree for one star: each decision to open a square or treat it as one mass.
+part walk_proofs
+
 import ./gravity { Star, StarId }
 import ./tree { Node, Tree, is_true_to }
 
