@@ -32,6 +32,9 @@ pub type App {
   pub readonly is_playing: Bool = false,
   pub dialog: Dialog = :closed,
 }
+  // Neither the tree nor its levels are left over from other stars than the ones that are named.
+  claim identical(@study.ledger.walk.tree.stars, @source.stars())
+  claim identical(@levels, @study.ledger.walk.tree.levels())
 
 pub fn App.new(take source: Source, threshold: Threshold = first_threshold) -> App {
   tree = Frozen.of(Tree.new(source.stars()))
@@ -110,6 +113,7 @@ pub fn App.shift_threshold(edit self, change: i8) {
 // The walk starts again, unless it was finished.
 pub fn App.choose(edit self, chosen: StarId) {
   require chosen < @tree().stars.size
+  claim @walk().chosen == chosen and @walk().threshold == old @walk().threshold
 
   if chosen == @walk().chosen { return }
   was_finished = @has_finished_walk()

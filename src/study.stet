@@ -19,12 +19,20 @@ pub type Study {
   }
 
 fn total_at(tree: Frozen<Tree>, chosen: StarId, threshold: Threshold) -> Tally {
+  claim is_total_of(result, Walk.new(tree, chosen, threshold))
+  claim result.stars == tree.stars.size - 1
+
   ledger.total_of(Walk.new(tree, chosen, threshold))
+}
+
+spec fn is_total_of(total: Tally, walk: Walk) -> Bool {
+  ledger.is_sum_of(total, walk.steps, walk.tree.stars[walk.chosen], walk.tree.stars)
 }
 
 pub fn Study.new(take tree: Frozen<Tree>, chosen: StarId, threshold: Threshold) -> Study {
   require chosen < tree.stars.size
   claim result.ledger.walk.chosen == chosen and result.ledger.walk.threshold == threshold
+  claim identical(result.ledger.walk.tree, tree)
 
   var sweep = List<Tally>()
   for twentieths in 0..walk.max_twentieths + 1 {
@@ -36,6 +44,7 @@ pub fn Study.new(take tree: Frozen<Tree>, chosen: StarId, threshold: Threshold) 
 
 pub fn Study.set_threshold(edit self, threshold: Threshold) {
   claim @ledger.walk.threshold == threshold and @ledger.walk.chosen == old @ledger.walk.chosen
+  claim identical(@ledger.walk.tree, old @ledger.walk.tree)
 
   @ledger = Frozen.of(Ledger.new(Walk.new(@ledger.walk.tree, @ledger.walk.chosen, threshold)))
 }
