@@ -102,3 +102,10 @@ test "an error has no share of pulls that cancel" {
   total = ledger_of(ring, 0, 10).total
   expect total.share(total.error) is none
 }
+
+test "an error has a share down to 1e-12 of the pulls" {
+  error = Vector { x: 0.0, y: 3e-12 }
+  expect Tally { exact: Vector { x: 0.9e-12, y: 0.0 }, gross: 1.0 }.share(error) is none
+  expect Tally { exact: Vector { x: 1.5e-12, y: 0.0 }, gross: 1.0 }.share(error) is some(share)
+    and share.is_near(2.0, 1e-12)
+}

@@ -46,6 +46,13 @@ test "a file's stars are shown" {
   expect main() == 0 and Stdout.out.contains("2 stars · pair.txt")
 }
 
+test "the options say what's generated" {
+  run_as_written()
+  Env.arguments = ["--shape=spiral", "--stars=33", "--seed=7"]
+  Stdin.after(1s, "q")
+  expect main() == 0 and Stdout.out.contains("33 stars · spiral, seed 7")
+}
+
 test "a bad file is refused before the screen opens" {
   run_as_written()
   Env.arguments = ["bad.txt"]

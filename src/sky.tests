@@ -229,3 +229,11 @@ test "no two things in a legend share a color, with each other or with the line 
   expect colors.all(color => colors.count(other => other == color) == 1)
   expect group_shade != worst_shade and not [group_shade, worst_shade].has(plot.sky)
 }
+
+test "opening a square whose stars are at one place doesn't divide it" {
+  opening = screens.loaded("0 0\n8 8\n8 8").look("2----- ")
+  expect opening.pane[3].words() == "Open it: too wide for its distance."
+
+  // The heavy square's corner hides the only crossing, which is the outermost square's.
+  expect not opening.map.any(row => row.text().contains("┼"))
+}

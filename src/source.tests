@@ -47,3 +47,8 @@ test "the counts end" {
   expect Source(Recipe { ..first, count: 2 }).after(:fewer) is none
   expect Source(Recipe { ..first, count: 100_000 }).after(:more) is none
 }
+
+test "a file has no seed or count to change" {
+  file = StarFile { name: "mine", stars: Frozen.of(samples.at([(1.0, 1.0)])) }
+  expect Source(first, file).after(each(:next_seed, :more, :fewer)) is none
+}

@@ -86,3 +86,9 @@ test "the two shares, worked out by hand" {
   pane = screens.loaded("0 0 1\n0 -5 25\n6 0 1\n8 0 1").look("3++").pane
   expect pane[12].words() == "1 2 0.571 5.96% 0.26%"
 }
+
+test "where the pulls cancel, the error has no share and no bar" {
+  pane = screens.loaded("0 0\n1 0\n-1 0").look("3").pane
+  expect pane[4].words() == "Error: n/a of the net (log scale)"
+  expect bar_heights(pane[5..8]).all(height => height == 0)
+}

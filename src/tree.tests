@@ -12,7 +12,13 @@ fn check_node(stars: [Star], node: Node) {
     check_node(stars, child.value)
   }
 
-  if not node.children.is_empty() {
+  if node.children.is_empty() {
+    // Stars share a last square only if they're at one place, or no number is between its edges.
+    first = stars[node.members[0]]
+    expect node.members.all(id => stars[id].x == first.x and stars[id].y == first.y)
+      or square.left.nextafter(F64.infinity()) >= square.right
+      or square.bottom.nextafter(F64.infinity()) >= square.top
+  } else {
     expect node.children.flat_map(child => child.members).sorted() == node.members
   }
 }

@@ -1,6 +1,7 @@
 // What the keys do. What each pane and the map show is tested beside them.
 import ./gravity { Stars }
 import ./ledger { Ledger }
+import ./model
 import ./samples
 import ./scatter { Recipe }
 import ./screens { Screen, clumps, end_key, generated, left_key, loaded, showing }
@@ -112,6 +113,66 @@ test "the worst group is on the map, and Enter goes to its step in the walk" {
     screen.app.ledger().entries.max_by(entry => entry.added.error.length()) else panic("no steps")
   share = numbers.percent(screen.app.ledger().total.share(worst.added.error))
   expect screen.press("\r").contains("of its pull, {share} of the net")
+}
+
+test "Enter goes to the selected group's step, and does nothing in the other stages" {
+  var screen = generated(clumps)
+  third = model.worst(model.visits(screen.app.tree().stars, 0, 10))[2]
+  expect screen.press("3  \r").contains("treat it as one mass")
+  expect screen.app.walk().steps[screen.app.step].node.members == third.members
+  elsewhere = screen.press(each("1", " "))
+  expect screen.press("\r") == elsewhere
+}
+
+test "another star or threshold has its own worst group selected" {
+  change = each("n", "+", "-", "r")
+  expect generated(clumps).press("3{end_key}{change}") == generated(clumps).press("3{change}")
+}
+
+test "another star starts the walk again unless it was finished, and the same star doesn't" {
+  var screen = generated(clumps)
+  partway = screen.press("2   ")
+  expect screen.press("#1\r") == partway
+  restarted = screen.press("n")
+  expect restarted.contains("#2  θ") and restarted.contains("Step 1 of")
+  finished = screen.press("{end_key}n")
+  expect finished.contains("#3  θ") and finished.contains("So far 199 of 199")
+}
+
+test "the arrows and Home step as Space does, in each stage" {
+  stage = each("1", "2", "3")
+  (keys, steps) = each(
+    ("\x1b[C\x1b[C", 2),
+    ("\x1b[B\x1b[B", 2),
+    ("   \x1b[A", 2),
+    ("   {left_key}", 2),
+    ("   \x1b[H", 0),
+  )
+
+  var screen = generated(clumps), spaced = generated(clumps)
+  expect screen.press("{stage}{keys}") == spaced.press("{stage}{" ".repeat(steps)}")
+  expect screen.app.level + screen.app.step + screen.app.rank == steps
+}
+
+test "going to a stage marks its tab, and pauses" {
+  (key, tab) = each(("1", "1 Tree"), ("2", "2 Walk"), ("3", "3 Threshold"))
+  var screen = generated(clumps)
+  header = screen.look("p{key}").header
+  expect screens.Row { cells: header.cells.filter(cell => cell.style.reverse) }.words() == tab
+  expect not screen.app.is_playing
+}
+
+test "] and [ change the number of stars" {
+  var screen = generated(clumps)
+  expect screen.press("]").contains("500 stars") and screen.press("]").contains("1,000 stars")
+  expect screen.press("[[[").contains("100 stars")
+}
+
+test "Esc leaves the star as it was" {
+  var screen = generated(clumps)
+  plain = screen.press("")
+  _ = screen.press("#7\x1b")
+  expect screen.wait(5) == plain
 }
 
 test "with no groups there's nothing to rank or to go to" {

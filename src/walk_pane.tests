@@ -89,6 +89,14 @@ test "each step shows its decision and forces, the steps around it, and the sum 
 
       // The steps that haven't been taken are dim.
       expect row.cells.any(cell => cell.glyph != '┃' and cell.style.dim) == (offset > selected)
+      if offset < selected {
+        color = row.cells.first_where(cell => cell.glyph != ' ')?.style.color
+        expect color == match listed.kind {
+          :group => :cyan
+          :alone => :green
+          else => :yellow
+        }
+      }
     }
 
     expect lines[18..] == due_sum(visits[..=at], case.recipe.count)
@@ -114,5 +122,15 @@ test "a single star's force and the sum, worked out by hand" {
     "tree 0.04082 -1.000 1.001",
     "exact 0.04340 -1.000 1.001",
     "error -0.002586 0 0.002586",
+  ]
+}
+
+test "a tie reads as failing, and opens the square" {
+  // The pair's square has side 4, and its center of mass is 8 from star 1.
+  lines = screens.loaded("0 0\n8 0\n8 0").look("2  ").pane.map(row => row.words())
+  expect lines[1..4] == [
+    "2 stars, s=4.000, d=8.000",
+    "s/d = 0.500 ≥ θ = 0.50: fails",
+    "Open it: too wide for its distance.",
   ]
 }
