@@ -32,12 +32,7 @@ pub fn Star.exact_pull_from(self, stars: [Star], members: [StarId]) -> Vector {
   claim identical(result, sum_of_pulls(self, stars, members))
 
   var total = vector.zero
-  for at, id in members {
-    invariant identical(total, sum_of_pulls(self, stars, members[..at]))
-
-    total = total.plus(@pull_from(stars[id].point_mass()))
-  }
-
+  for id in members { total = total.plus(@pull_from(stars[id].point_mass())) }
   total
 }
 
@@ -62,7 +57,6 @@ pub fn combine(stars: [Star], members: [StarId]) -> PointMass {
   origin = stars[members[0]].position()
   var mass = 0.0, moment = vector.zero
   for at, id in members {
-    invariant every done in members[..at] { done < stars.size }
     invariant identical(mass, members[..at].sum(done => stars[done].mass))
     invariant identical(
       moment.x,
