@@ -234,6 +234,7 @@ test "opening a square whose stars are at one place doesn't divide it" {
   opening = screens.loaded("0 0\n8 8\n8 8").look("2----- ")
   expect opening.pane[3].words() == "Open it: too wide for its distance."
 
-  // The heavy square's corner hides the only crossing, which is the outermost square's.
-  expect not opening.map.any(row => row.text().contains("┼"))
+  inside =
+    opening.map.filter_map(row => row.text().split_text("┃").get(1).map(part => "{part}")).join("")
+  expect not inside.is_empty() and not inside.contains("─") and not inside.contains("│")
 }
