@@ -13,6 +13,7 @@
 4. The exact force beside a group is the sum of its members' pulls, and the groups' errors add up to the whole error.
 5. What's on the screen is for the star and the threshold that it names, never for earlier ones.
 6. A file's stars are all loaded as written, or the file is refused with the line at fault.
+7. A square surrounds its members, and its mass and center of mass are theirs.
 
 ## Other rules
 - The outermost square is the smallest that holds all the stars, centered on them. If they're all at one place, its side is 1, or 1e-15 of the larger coordinate if that's more.

@@ -34,12 +34,25 @@ Any units will do, as long as each mass, and the size of each coordinate that is
 
 ## What's proved
 For any stars, any chosen star and any threshold:
-- Dividing a square never loses a star or repeats one.
+- Dividing a square never loses a star or repeats one, and each star lies within every square that lists it.
+- A square's mass is the sum of its members' masses, and its center of mass is the average of their places, weighted by mass.
 - The walk's steps count every other star exactly once, alone or in one group, and never count the chosen star.
 - A step accepts a square as a group only if s/d < θ and the square doesn't hold the chosen star. A step opens a square only if one of those is false. The step records the s, d and θ that decided it.
-- The totals behind the charts are those of the current star and tree.
+- A star alone adds its own pull, with no error. A group adds the pull of its mass from its center. Its exact force is the sum of its members' pulls, and its error is the difference. An opened square and the chosen star's own step add no force and count no star.
+- The sums so far and the totals add up just those steps' forces, errors and counts. A total always counts one star fewer than there are.
+- The list of the worst has every group once and nothing else, and no group comes just before one with a larger error.
+- The totals behind the charts are those sums at each threshold, for the current star and tree. The tree and its levels are never left over from other stars.
+
+### Where the proofs stop
+- **At the screen.** They're about the numbers that the panes and the map are drawn from, and not about the drawing.
+- **At one pull.** They say which pulls are added. That a pull is m₁m₂/r² toward its source is only tested.
+- **At rounding.** Sums, averages and differences are those of 64-bit floats, taken in a fixed order. No proof says how far they are from the true values.
+- **At a crash.** They cover the calls that return. Indexes, counts and the ranges of masses and coordinates are checked at run time.
 
 ## What's only tested
-- The geometry and the arithmetic: which square a star falls in, sides, distances, centers of mass, forces and errors. Total forces are compared with a direct sum that's written separately.
-- That the screen shows what the steps record, that a ratio reads as below θ just when it is, and that no keys leave old results on the screen.
+- Every step's decision, forces and sums, against a plain Barnes-Hut that's written separately, in src/model.tests. Total forces are also compared with a direct sum.
+- The shape of the tree: that the outermost square is the smallest, that squares are halved until their stars part, which way a star on a line goes, and the counts for each level.
+- The shares of error and of work saved, and when a share is "n/a".
+- The screen. For three scatters, at every step, the panes' numbers, the charts' bars and each cell of the map are compared with that plain version. Ties and stars at one place have cases that are worked out by hand.
+- That a ratio reads as below θ just when it is, what each key does, and that no keys leave old results on the screen.
 - Reading files, generating stars, and that the program doesn't crash.

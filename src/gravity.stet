@@ -36,6 +36,7 @@ pub fn Star.exact_pull_from(self, stars: [Star], members: [StarId]) -> Vector {
   total
 }
 
+// A spec needs a value for every id, though the code only passes those of real stars.
 pub spec fn pull_of(star: Star, stars: [Star], id: StarId) -> Vector {
   source = stars.get(id) else return Vector { x: 0.0, y: 0.0 }
   star.pull_from(PointMass { position: Vector { x: source.x, y: source.y }, mass: source.mass })

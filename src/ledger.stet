@@ -139,6 +139,7 @@ pub type Ledger {
   // The positions of the steps that are groups, largest error first.
   pub readonly worst: List<Size>,
 }
+  // Each entry is its own step's, and each sum is of the steps up to there and nothing else.
   claim @entries.size == @walk.steps.size
   claim every at, entry in @entries { is_entry_at(entry, @walk, at) }
   claim is_sum_of(@total, @walk.steps, @walk.tree.stars[@walk.chosen], @walk.tree.stars)
