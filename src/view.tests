@@ -215,6 +215,12 @@ test "a click chooses the star under it" {
   panic("the chosen star isn't on the map")
 }
 
+test "a click chooses the star in its cell, though one next door is nearer to the cell's middle" {
+  // A cell is 1 wide and 2 tall. Star 3 is in a corner of its own, and star 4 is just east of it.
+  var screen = loaded("-17 -17\n17 17\n0.1 0.9\n1.1 0")
+  expect screen.press("\x1b[<0;20;12M\x1b[<0;20;12m").contains("#3  θ")
+}
+
 test "a group's forces, worked out by hand" {
   // Two stars of mass 1 at distances 6 and 8 become a mass of 2 at distance 7.
   text = loaded("0 0\n6 0\n8 0").press("2++{end_key}")
