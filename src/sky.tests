@@ -1,8 +1,9 @@
 // At every step, each cell of the map is compared with what the model puts there.
 import ./camera { Camera }
-import ./gravity { Stars }
+import ./gravity { Star, Stars }
 import ./model { Area, Visit }
 import ./samples
+import ./scatter { Recipe }
 import ./screens { Case, Cell, Parts, Screen, cases }
 import ./vector { Vector }
 
@@ -237,4 +238,38 @@ test "opening a square whose stars are at one place doesn't divide it" {
   inside =
     opening.map.filter_map(row => row.text().split_text("┃").get(1).map(part => "{part}")).join("")
   expect not inside.is_empty() and not inside.contains("─") and not inside.contains("│")
+}
+
+fn expect_click_at(take screen: Screen, place: Place) {
+  (camera, stars) = (screen.app.camera(), screen.app.tree().stars)
+  in_cell = stars.filter(star => place_of(star.position(), camera) == place)
+  candidates = if in_cell.is_empty() { stars } else { in_cell }
+  middle = Vector {
+    x: camera.middle.x + (F64(place.0) + 0.5 - 18.0) * camera.span / 34.0,
+    y: camera.middle.y - (F64(place.1) + 0.5 - 9.5) * camera.span / 17.0,
+  }
+
+  // The terminal counts from 1, and the header and the map's border come first.
+  at = "{place.0 + 2};{place.1 + 3}"
+  _ = screen.press("\x1b[<0;{at}M\x1b[<0;{at}m")
+  chosen = screen.app.walk().star()
+  expect candidates.has(chosen)
+  expect candidates.all(star => {
+    middle.distance_to(star.position()) > middle.distance_to(chosen.position()) - 1e-9
+  })
+}
+
+test "a click chooses the nearest star in its cell, or the nearest of all if it has none" (
+  seed: Int,
+) {
+  set_time_limit(120s)
+
+  // The stars crowd the middle of the map, so that most cells there have a star next door.
+  crowd = scatter.generate(Recipe { shape: :even, count: 12, seed })
+    .map(star => Star { ..star, x: star.x / 8.0, y: star.y / 8.0 })
+  var screen = screens.showing(crowd + samples.at([(-128.0, -128.0), (128.0, 128.0)]))
+  _ = screen.press(each("", "z"))
+  for column in 16..20 {
+    for row in 8..11 { expect_click_at(screen, (column, row)) }
+  }
 }
