@@ -24,6 +24,7 @@
 - An error's share is "n/a" when the exact force is zero, or is under 1e-12 of the pulls that make it up.
 - The program starts on star 1, with θ = 0.50.
 - Changing θ keeps the walk on the same square or star, or on the group that has taken it in. Choosing another star starts the walk again. In both cases a finished walk stays finished.
+- A click chooses the star in that cell that's nearest to its middle. A click on an empty cell chooses the nearest of all.
 - Generating other stars keeps the stage and θ. `g` comes back round to a loaded file, and `r`, `]` and `[` do nothing while it's shown. `]` and `[` go from 2 to 100,000 stars, and `--stars` takes any count from 1.
 - A file is UTF-8, and its lines end with LF or CR LF. Each number in it is rounded to the nearest 64-bit float.
 - A file or an option that's refused ends the program with code 2, before the screen opens.

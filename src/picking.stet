@@ -1,5 +1,6 @@
 // Finding the star that the student means.
 import ./gravity { Star, StarId, Stars }
+import ./plot { Projection }
 import ./vector { Vector }
 
 pub table Direction | x: F64 | y: F64 {
@@ -9,8 +10,16 @@ pub table Direction | x: F64 | y: F64 {
   east              | 1.0    | 0.0
 }
 
-pub fn nearest(stars: Stars, point: Vector) -> StarId {
-  stars.find_min_by(star => point.distance_to(star.position())) else panic("there's always a star")
+// Returns the star that's nearest to the middle of a cell. Those that are drawn in the cell come
+// first, since one next door can be nearer than they are.
+pub fn at_cell(stars: Stars, projection: Projection, column: Int, row: Int) -> StarId {
+  middle = projection.point_at(column, row)
+  found = stars.find_min_by(star => {
+    is_elsewhere = projection.cell_of(star.position()) != (column, row)
+    (is_elsewhere, middle.distance_to(star.position()))
+  })
+
+  found else panic("there's always a star")
 }
 
 // Returns the nearest star that's within 45° of `direction`, as seen from `from`.

@@ -55,7 +55,7 @@ pub fn Projection.point_at(self, column: Int, row: Int) -> Vector {
 }
 
 // A point that's out of sight gets a cell just beyond the edge.
-fn Projection.cell_of(self, point: Vector) -> (Int, Int) {
+pub fn Projection.cell_of(self, point: Vector) -> (Int, Int) {
   (column, row) = @locate(point)
   (column.floor().to_int_clamped(-1, @columns), row.floor().to_int_clamped(-1, @rows))
 }

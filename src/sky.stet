@@ -24,7 +24,7 @@ pub fn show(edit app: App) {
       ui.canvas((edit frame) => draw(app, projection).paint(edit frame))
       ui.on_event(event => {
         :mouse(MouseEvent { act: :press(:left), column, row, .. }) = event else return false
-        app.choose(picking.nearest(app.tree().stars, projection.point_at(column, row)))
+        app.choose(picking.at_cell(app.tree().stars, projection, column, row))
         true
       })
     })
