@@ -1,3 +1,4 @@
+import ./catalog
 import ./gravity { StarId, Stars }
 import ./model
 import ./samples
@@ -100,6 +101,15 @@ test "forces are finite for any stars that can be loaded" (stars: Stars, at: Thr
 test "an error has no share of pulls that cancel" {
   ring = samples.at([(0.3, 0.0), (0.1, 0.0), (0.5, 0.0)])
   total = ledger_of(ring, 0, 10).total
+  expect total.share(total.error) is none
+}
+
+test "an error has no share of pulls that cancel between the members of groups" {
+  // The close pair's pulls are 5e13 each, and the net force is 0.5. Each of the pair is in a group
+  // with a far, heavy star, so the groups' own pulls are only about 1.
+  stars = catalog.parse("0 0 1\n-1e-7 1e-7 1\n1e-7 -1e-7 1\n-10 10 100\n10 -10 200")
+  total = ledger_of(stars, 0, 20).total
+  expect total.groups == 2
   expect total.share(total.error) is none
 }
 
