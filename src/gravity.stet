@@ -49,6 +49,10 @@ pub spec fn sum_of_pulls(star: Star, stars: [Star], members: [StarId]) -> Vector
   }
 }
 
+pub spec fn sum_of_lengths(star: Star, stars: [Star], members: [StarId]) -> F64 {
+  members.sum(id => pull_of(star, stars, id).length())
+}
+
 // Returns the members' whole mass, at their center of mass.
 pub fn combine(stars: [Star], members: [StarId]) -> PointMass {
   require not members.is_empty()

@@ -61,6 +61,14 @@ spec fn exact_in(step: Step, star: Star, stars: [Star]) -> Vector {
   gravity.sum_of_pulls(star, stars, step.node.members)
 }
 
+spec fn gross_in(step: Step, star: Star, stars: [Star]) -> F64 {
+  match step.decision {
+    :group(_) => gravity.sum_of_lengths(star, stars, step.node.members)
+    :alone(id) => gravity.pull_of(star, stars, id).length()
+    :open_own(_) | :open_near(_) | :skip_self => 0.0
+  }
+}
+
 spec fn error_in(step: Step, star: Star, stars: [Star]) -> Vector {
   if step.decision is not :group(_) { return vector.zero }
   (used, exact) = (used_in(step, star, stars), exact_in(step, star, stars))
@@ -79,6 +87,7 @@ spec fn is_tally_of(tally: Tally, step: Step, star: Star, stars: [Star]) -> Bool
   has_counts_of(tally, [step])
     and identical(tally.used, used_in(step, star, stars))
     and identical(tally.exact, exact_in(step, star, stars))
+    and identical(tally.gross, gross_in(step, star, stars))
     and identical(tally.error, error_in(step, star, stars))
 }
 
@@ -88,6 +97,7 @@ pub spec fn is_sum_of(tally: Tally, steps: [Step], star: Star, stars: [Star]) ->
     and identical(tally.used.y, steps.sum(step => used_in(step, star, stars).y))
     and identical(tally.exact.x, steps.sum(step => exact_in(step, star, stars).x))
     and identical(tally.exact.y, steps.sum(step => exact_in(step, star, stars).y))
+    and identical(tally.gross, steps.sum(step => gross_in(step, star, stars)))
     and identical(tally.error.x, steps.sum(step => error_in(step, star, stars).x))
     and identical(tally.error.y, steps.sum(step => error_in(step, star, stars).y))
 }

@@ -113,6 +113,23 @@ test "an error has no share of pulls that cancel between the members of groups" 
   expect total.share(total.error) is none
 }
 
+test "at any threshold, an error has a share just when the direct sum outweighs its rounding" (
+  grid: samples.GridStars,
+  at: Threshold,
+) {
+  // The close pair's pulls cancel, so the net force is that of the rest.
+  gap = each(1e-3, 1e-6, 1e-9)
+  pair = samples.at([(-gap, gap), (gap, -gap)])
+  rest = samples.at([(0.0, 0.0), (-8.0, 8.0), (8.0, -8.0)]) + samples.from_grid(grid)
+  pulls = (rest + pair).sum(star => model.size_of(direct_sum([rest[0], star], 0)))
+  left_over = model.size_of(direct_sum(rest, 0)) / pulls
+  total = ledger_of(rest + pair, 0, at.twentieths).total
+
+  // Right at the limit, rounding may decide either way.
+  if left_over < 0.99e-12 { expect total.share(total.error) is none }
+  if left_over > 1.01e-12 { expect total.share(total.error) is not none }
+}
+
 test "an error has a share down to 1e-12 of the pulls" {
   error = Vector { x: 0.0, y: 3e-12 }
   expect Tally { exact: Vector { x: 0.9e-12, y: 0.0 }, gross: 1.0 }.share(error) is none
