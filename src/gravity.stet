@@ -27,13 +27,19 @@ pub fn Star.pull_from(self, source: PointMass) -> Vector {
   offset.times(1.0 / distance).times(@mass * source.mass / (distance * distance))
 }
 
-// Adds up the pulls of `members`, one by one.
-pub fn Star.exact_pull_from(self, stars: [Star], members: [StarId]) -> Vector {
-  claim identical(result, sum_of_pulls(self, stars, members))
+// Adds up the pulls of `members`, one by one. Returns their sum, and the sum of their lengths.
+pub fn Star.exact_pull_from(self, stars: [Star], members: [StarId]) -> (Vector, F64) {
+  claim identical(result.0, sum_of_pulls(self, stars, members))
+  claim identical(result.1, sum_of_lengths(self, stars, members))
 
-  var total = vector.zero
-  for id in members { total = total.plus(@pull_from(stars[id].point_mass())) }
-  total
+  var total = vector.zero, gross = 0.0
+  for id in members {
+    pull = @pull_from(stars[id].point_mass())
+    total = total.plus(pull)
+    gross += pull.length()
+  }
+
+  (total, gross)
 }
 
 // A spec needs a value for every id, though the code only passes those of real stars.

@@ -11,7 +11,7 @@ test "stars at the same place don't pull on each other" {
 
 test "the exact pull adds up just the members" {
   stars = [star(1.0, 0.0, 1.0), star(0.0, 2.0, 8.0), star(-1.0, 0.0, 100.0)]
-  expect star(0.0, 0.0, 1.0).exact_pull_from(stars, [0, 1]) == Vector { x: 1.0, y: 2.0 }
+  expect star(0.0, 0.0, 1.0).exact_pull_from(stars, [0, 1]) == (Vector { x: 1.0, y: 2.0 }, 3.0)
 }
 
 test "the center of mass is nearer the heavier star" {

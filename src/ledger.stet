@@ -7,7 +7,7 @@ import ./walk { Step, Walk, counts_all_but_one, stars_counted }
 pub data Tally {
   used: Vector = vector.zero,
   exact: Vector = vector.zero,
-  // The sum of the lengths of the pulls in `used`, which says how much of them cancels.
+  // The sum of the lengths of the stars' own pulls in `exact`, which says how much of them cancels.
   gross: F64 = 0.0,
   // Summed by itself, since subtracting the totals would lose a small error beside a large force.
   error: Vector = vector.zero,
@@ -109,9 +109,9 @@ fn tally_of(step: Step, star: Star, stars: [Star]) -> Tally {
     :group(_) => {
       members = step.node.members
       used = star.pull_from(step.node.combined)
-      exact = star.exact_pull_from(stars, members)
+      (exact, gross) = star.exact_pull_from(stars, members)
       error = used.minus(exact)
-      Tally { used, exact, gross: used.length(), error, stars: members.size, groups: 1, tests: 1 }
+      Tally { used, exact, gross, error, stars: members.size, groups: 1, tests: 1 }
     }
     :alone(id) => {
       pull = star.pull_from(stars[id].point_mass())

@@ -51,7 +51,7 @@ test "the totals match the direct sum" (grid: samples.GridStars, pick: u8, at: T
 
 fn expect_same_sum(tally: Tally, visits: [model.Visit]) {
   due = model.sum(visits)
-  gross = visits.sum(visit => model.size_of(visit.used))
+  gross = visits.sum(visit => visit.gross)
   expect tally.gross.is_near(gross, 1e-9 * gross)
   expect tally.used.distance_to(due.used) <= 1e-9 * gross
   expect tally.exact.distance_to(due.exact) <= 1e-9 * gross

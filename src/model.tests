@@ -16,6 +16,8 @@ pub data Visit {
   distance: F64,
   used: Vector,
   exact: Vector,
+  // The sum of the sizes of the pulls in `exact`.
+  gross: F64,
 }
 
 pub fn Visit.ratio(self) -> F64 { @area.side / @distance }
@@ -71,12 +73,13 @@ fn visits_in(
     if area.side < theta * distance { :group } else { :opened }
   }
 
-  (used, exact) = if kind is :group | :alone {
-    (pull(star, x, y, mass), sum_of(inside.map(each => pull(star, each.x, each.y, each.mass))))
+  pulls: List<Vector> = if kind is :group | :alone {
+    inside.map(each => pull(star, each.x, each.y, each.mass))
   } else {
-    (vector.zero, vector.zero)
+    []
   }
 
+  exact = sum_of(pulls)
   var found: List<Visit> = [
     Visit {
       kind,
@@ -84,8 +87,9 @@ fn visits_in(
       members,
       center: Vector { x, y },
       distance,
-      used: if kind is :alone { exact } else { used },
+      used: if kind is :group { pull(star, x, y, mass) } else { exact },
       exact,
+      gross: pulls.sum(force => size_of(force)),
     },
   ]
 
