@@ -134,3 +134,9 @@ test "a tie reads as failing, and opens the square" {
     "Open it: too wide for its distance.",
   ]
 }
+
+test "a huge s/d keeps its power of ten in the list of steps" {
+  // An asteroid moves the center of mass 6.205e-9 from the Sun.
+  pane = screens.loaded("0 0 2e30\n1.7e11 0 7.3e10").look("2").pane
+  expect pane[10].words() == "open own 2 2.74e19"
+}
