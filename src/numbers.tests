@@ -23,6 +23,16 @@ test "ratios" {
     == ["0.000", "0.499", "0.500", "12.000", "1.000e7", "∞"]
 }
 
+test "a ratio of any size fits its column, and reads back close to its value" {
+  mantissa = each(1.0, 1.049, 9.94, 9.996, 9.9996)
+  for power in 0..308 {
+    value = mantissa * 10.0.powi(power)
+    text = ratio(value)
+    expect text.size <= 7
+    expect text.to_float() is some(shown) and (shown / value).is_near(1.0, 0.05)
+  }
+}
+
 test "a ratio reads as below a threshold exactly when it is" {
   for twentieths in 1..=40 {
     limit = F64(twentieths) / 20.0

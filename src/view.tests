@@ -374,3 +374,14 @@ test "every stage can be drawn at the limits of a number, on a terminal of any s
     expect not screen.press(key).contains("NaN")
   }
 }
+
+test "nothing in a pane or the top line is cut short, for any stars that can be loaded" (
+  stars: Stars,
+) {
+  set_time_limit(120s)
+  var screen = showing(stars)
+  for keys in ["1{end_key}", "2", " ", end_key, "3{"+".repeat(10)}", "\r"] {
+    parts = screen.look(keys)
+    for row in [parts.header] + parts.pane { expect not row.text().contains("…") }
+  }
+}
