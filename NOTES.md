@@ -20,7 +20,7 @@
 - A star on a dividing line belongs to the east or the north of it. The walk goes depth first: northwest, northeast, southwest, southeast.
 - A square with one star isn't tested, and an empty one isn't a step.
 - Stars at one place, or too close for a 64-bit float to divide their square, share a last square. It's tested like any other, and if it's opened they count one by one.
-- s/d is shown rounded down, so that it never seems to contradict the decision. The share of work saved is rounded down too.
+- s/d is shown rounded down, so that it never seems to contradict the decision. From 1,000 up it's rounded to the digits that fit. The share of work saved is rounded down too.
 - An error's share is "n/a" when the exact force is zero, or is under 1e-12 of the pulls that make it up.
 - The program starts on star 1, with θ = 0.50.
 - Changing θ keeps the walk on the same square or star, or on the group that has taken it in. Choosing another star starts the walk again. In both cases a finished walk stays finished.

@@ -1,15 +1,19 @@
 // Numbers as the screen shows them.
 
-// Shows four significant digits, in ten columns at most, so a three-digit exponent gets three.
-pub fn quantity(value: F64) -> Text {
+// Shows four significant digits, or as many as leave room in `width` for the power of ten.
+pub fn quantity(value: F64, width: Size = 10) -> Text {
   require value.is_finite()
 
   if value == 0.0 { return "0" }
-  (mantissa, power) = scientific(value, 3)
-  if -3 <= power <= 3 { return value.to_fixed(3 - power) }
-  if power.abs() < 100 { return "{mantissa}e{power}" }
-  (short_mantissa, short_power) = scientific(value, 2)
-  "{short_mantissa}e{short_power}"
+  (_, size) = scientific(value, 3)
+  if -3 <= size <= 3 { return value.to_fixed(3 - size) }
+  for places in reverse 1..=3 {
+    (mantissa, power) = scientific(value, places)
+    text = "{mantissa}e{power}"
+    if text.size <= width { return text }
+  }
+
+  panic("the width has room for two digits and any power")
 }
 
 // Returns a rounded mantissa from 1 to just under 10, and its power of ten.
@@ -41,12 +45,14 @@ pub fn rounded_down(value: F64, places: Size) -> Text {
   "{whole}.{(fraction else "").first_bytes(places).pad_end(places, '0')}"
 }
 
+pub const ratio_width = 7
+
 // Shows a square's side over its distance, to be read against the threshold.
 pub fn ratio(value: F64) -> Text {
   if value < 1000.0 {
     rounded_down(value, 3)
   } else if value.is_finite() {
-    quantity(value)
+    quantity(value, ratio_width)
   } else {
     "∞"
   }

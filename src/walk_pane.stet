@@ -92,7 +92,7 @@ fn step_list(edit app: App) {
   columns = [
     ui.TableColumn { title: "decision" },
     number_column("stars", 7),
-    number_column("s/d", 7),
+    number_column("s/d", numbers.ratio_width),
     number_column("error", 7),
   ]
   selected = ui.table_list("steps", columns, app.walk().steps.size, app.step, (row, column) => {
