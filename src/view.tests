@@ -249,6 +249,10 @@ test "a lone place is on the map, however far out it is" {
   expect map_of(text).contains("@") and not text.contains("s=0,")
 }
 
+test "the chosen star is on the map, though no float lies between it and the other" {
+  expect map_of(loaded("0.9999999999999999 0\n1 0").press("")).contains("@")
+}
+
 test "new stars start a new walk at the same threshold" {
   var screen = generated(clumps)
   text = screen.press("2+#200\r{end_key}gr[")
