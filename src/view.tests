@@ -1,5 +1,5 @@
 // What the keys do. What each pane and the map show is tested beside them.
-import ./gravity { Stars }
+import ./gravity { Coordinate, Star, Stars }
 import ./ledger { Ledger }
 import ./model
 import ./samples
@@ -251,6 +251,41 @@ test "a lone place is on the map, however far out it is" {
 
 test "the chosen star is on the map, though no float lies between it and the other" {
   expect map_of(loaded("0.9999999999999999 0\n1 0").press("")).contains("@")
+}
+
+// Returns the coordinate that's `count` floats nearer to 1.
+fn floats_from(start: Coordinate, count: Size) -> Coordinate {
+  var moved = start
+  if start != 0.0 {
+    for _ in 0..count { moved = Coordinate.of(moved.nextafter(1.0)) else moved }
+  }
+
+  moved
+}
+
+type FewFloats = Int where 0 <= it <= 5
+
+test "the chosen star is on the map at every stage and zoom, however close the next one is" (
+  star: Star,
+  across: FewFloats,
+  up: FewFloats,
+  far: Star?,
+) {
+  set_time_limit(120s)
+  var stars: Stars = [
+    star,
+    Star { ..star, x: floats_from(star.x, across), y: floats_from(star.y, up) },
+  ]
+  if far is some(other) { stars.push(other) }
+  var screen = showing(stars)
+  _ = screen.press(each("", "n"))
+  for keys in ["1", end_key, "2", " ", end_key, "3", "z", "z", "z"] {
+    expect map_of(screen.press(keys)).contains("@")
+  }
+
+  // Then come the closest zooms that can be set by hand.
+  for _ in screen.app.levels { screen.app.zoom_by(1) }
+  for keys in ["", "x", "x"] { expect map_of(screen.press(keys)).contains("@") }
 }
 
 test "new stars start a new walk at the same threshold" {
