@@ -43,7 +43,7 @@ fn Projection.in_rows(self, length: F64) -> F64 {
 
 // Returns a column and a row, with fractions.
 fn Projection.locate(self, point: Vector) -> (F64, F64) {
-  offset = point.minus(@camera.middle)
+  offset = @camera.offset_of(point)
   (F64(@columns) / 2.0 + 2.0 * @in_rows(offset.x), F64(@rows) / 2.0 - @in_rows(offset.y))
 }
 
@@ -51,7 +51,7 @@ fn Projection.locate(self, point: Vector) -> (F64, F64) {
 pub fn Projection.point_at(self, column: Int, row: Int) -> Vector {
   across = (F64(column) + 0.5 - F64(@columns) / 2.0) / 2.0
   up = F64(@rows) / 2.0 - F64(row) - 0.5
-  @camera.middle.plus(Vector { x: across, y: up }.times(1.0 / @in_rows(1.0)))
+  @camera.middle().plus(Vector { x: across, y: up }.times(1.0 / @in_rows(1.0)))
 }
 
 // A point that's out of sight gets a cell just beyond the edge.

@@ -21,8 +21,8 @@ type Place = (Int, Int)
 
 // On a screen of 80 by 24 the map has 36 columns and 19 rows, and its span covers 34 by 17.
 fn place_of(point: Vector, camera: Camera) -> Place {
-  column = 18.0 + 34.0 * (point.x - camera.middle.x) / camera.span
-  row = 9.5 - 17.0 * (point.y - camera.middle.y) / camera.span
+  column = 18.0 + 34.0 * (point.x - camera.middle().x) / camera.span
+  row = 9.5 - 17.0 * (point.y - camera.middle().y) / camera.span
   (column.floor().to_int_clamped(), row.floor().to_int_clamped())
 }
 
@@ -245,8 +245,8 @@ fn expect_click_at(take screen: Screen, place: Place) {
   in_cell = stars.filter(star => place_of(star.position(), camera) == place)
   candidates = if in_cell.is_empty() { stars } else { in_cell }
   middle = Vector {
-    x: camera.middle.x + (F64(place.0) + 0.5 - 18.0) * camera.span / 34.0,
-    y: camera.middle.y - (F64(place.1) + 0.5 - 9.5) * camera.span / 17.0,
+    x: camera.middle().x + (F64(place.0) + 0.5 - 18.0) * camera.span / 34.0,
+    y: camera.middle().y - (F64(place.1) + 0.5 - 9.5) * camera.span / 17.0,
   }
 
   // The terminal counts from 1, and the header and the map's border come first.
