@@ -2,9 +2,12 @@
 
 ## Open questions about the spec
 - **Which test of size against distance?** The classic one: s/d < θ, where s is the square's side and d runs from the chosen star to the square's center of mass. A tie opens the square.
+- **Should a tie be judged exactly?** It's judged on 64-bit floats, so rounding can break it. For the stars `2 0 1`, `4 0 2` and `6 0 1`, the pair's s/d is exactly 0.75, but it shows as 0.749 and passes at θ = 0.75. The alternative is to open any square within a hair of θ.
 - **What if a square passes the test but holds the chosen star?** That can happen once θ is above 0.7. The square is opened anyway, or the star would pull on itself.
 - **What do two stars at the very same place do to each other?** The spec has no softening, so their pull has no direction. Each is counted, with a force of zero.
 - **Worst approximations of what?** Of the chosen star's groups, since the spec is about one star. They're ranked by the length of the error that each adds to its force.
+- **Should a comment that names the columns be read?** It isn't. A file that begins `# x y z`, as NumPy writes a header, loads with z as the mass if every z is positive. Without the `#` it's refused. The alternative is to refuse both.
+- **What should the error chart show where the net force is zero?** That's so at the center of a ring or a grid. The share is "n/a" and there are no bars, though each group has an error. The alternative is to chart the error against the pulls that cancel.
 
 ## Rules that must always hold
 1. Every other star contributes exactly once, alone or within one group.
@@ -21,10 +24,10 @@
 - A square with one star isn't tested, and an empty one isn't a step.
 - Stars at one place, or too close for a 64-bit float to divide their square, share a last square. It's tested like any other, and if it's opened they count one by one.
 - s/d is shown rounded down, so that it never seems to contradict the decision. From 1,000 up it's rounded to the digits that fit. The share of work saved is rounded down too.
-- An error's share is "n/a" when the exact force is zero, or is under 1e-12 of the pulls that make it up.
+- An error's share is "n/a" when the exact force is zero, or is under 1e-12 of the stars' own pulls that make it up.
 - The program starts on star 1, with θ = 0.50.
 - Changing θ keeps the walk on the same square or star, or on the group that has taken it in. Choosing another star starts the walk again. In both cases a finished walk stays finished.
 - A click chooses the star in that cell that's nearest to its middle. A click on an empty cell chooses the nearest of all.
-- Generating other stars keeps the stage and θ. `g` comes back round to a loaded file, and `r`, `]` and `[` do nothing while it's shown. `]` and `[` go from 2 to 100,000 stars, and `--stars` takes any count from 1.
+- Generating other stars keeps the stage and θ. From a loaded file `g` goes to clumps, whatever `--shape` says. It comes back round to the file, and `r`, `]` and `[` do nothing while it's shown. `]` and `[` go from 2 to 100,000 stars, and `--stars` takes any count from 1.
 - A file is UTF-8, and its lines end with LF or CR LF. Each number in it is rounded to the nearest 64-bit float.
 - A file or an option that's refused ends the program with code 2, before the screen opens.

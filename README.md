@@ -30,7 +30,7 @@ A force is m₁m₂/r², with G = 1 and no softening. An error is the length of 
 ## Files of stars
 Each line has `x y` or `x y mass`, between spaces or commas, and all lines have the same columns. The mass is 1 if it's left out. `#` starts a comment, and the first line may be the header `x y` or `x y mass`. Stars are numbered from 1, in the file's order.
 
-Any units will do, as long as each mass, and the size of each coordinate that isn't 0, is from 1e-50 to 1e50. With 100,000 stars the slowest key takes about a quarter of a second. With a million, choosing a star takes a few seconds, and memory reaches 1.3 GB.
+Any units will do, as long as each mass, and the size of each coordinate that isn't 0, is from 1e-50 to 1e50. With 100,000 stars the slowest key takes about a third of a second. If they're all in very close pairs, it takes up to 2 seconds and 2 GB. With a million, choosing a star takes a few seconds, and memory reaches 1.7 GB.
 
 ## What's proved
 For any stars, any chosen star and any threshold:
@@ -46,7 +46,8 @@ For any stars, any chosen star and any threshold:
 ### Where the proofs stop
 - **At the screen.** They're about the numbers that the panes and the map are drawn from, and not about the drawing.
 - **At one pull.** They say which pulls are added. That a pull is m₁m₂/r² toward its source is only tested.
-- **At rounding.** Sums, averages and differences are those of 64-bit floats, taken in a fixed order. No proof says how far they are from the true values.
+- **At the steps that are taken.** They say that each step is right. That the walk tests every square that it reaches, and so misses no shortcut, is only tested.
+- **At rounding.** Sums, averages and differences are those of 64-bit floats, taken in a fixed order. No proof says how far they are from the true values. So an exact tie between s/d and θ can go either way, and a group's error includes the rounding of its center of mass.
 - **At a crash.** They cover the calls that return. Indexes, counts and the ranges of masses and coordinates are checked at run time.
 
 ## What's only tested
@@ -54,5 +55,6 @@ For any stars, any chosen star and any threshold:
 - The shape of the tree: that the outermost square is the smallest, that squares are halved until their stars part, which way a star on a line goes, and the counts for each level.
 - The shares of error and of work saved, and when a share is "n/a".
 - The screen. For three scatters, at every step, the panes' numbers, the charts' bars and each cell of the map are compared with that plain version. Ties and stars at one place have cases that are worked out by hand.
-- That a ratio reads as below θ just when it is, what each key does, and that no keys leave old results on the screen.
+- That a ratio reads as below θ just when it is, what each key and click does, and that no keys leave old results on the screen.
+- That the chosen star is always on the map, and that a pane cuts no number short. A count of over a million stars can be cut, and then ends in "…".
 - Reading files, generating stars, and that the program doesn't crash.
