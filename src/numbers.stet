@@ -5,8 +5,8 @@ pub fn quantity(value: F64, width: Size = 10) -> Text {
   require value.is_finite()
 
   if value == 0.0 { return "0" }
-  (_, size) = scientific(value, 3)
-  if -3 <= size <= 3 { return value.to_fixed(3 - size) }
+  (_, magnitude) = scientific(value, 3)
+  if -3 <= magnitude <= 3 { return value.to_fixed(3 - magnitude) }
   for places in reverse 1..=3 {
     (mantissa, power) = scientific(value, places)
     text = "{mantissa}e{power}"
