@@ -88,6 +88,29 @@ test "every line's star is loaded in order, or the first bad line is named" (lin
   }
 }
 
+test "a comment that names other columns is refused" {
+  expect parse("# x y z\n1 1 5\n4 2 0.1\n6 7 9") fails :bad_line(1, _)
+  expect parse("# run 7\n#Mass, X, Y\n# seed 3\n5 1 1\n2 4 2") fails :bad_line(2, _)
+  expect parse("# y x\n1 2\n3 4") fails :bad_line(1, _)
+}
+
+test "a third column is the mass under any other beginning" {
+  beginning = each(
+    "# x y mass",
+    "# X, Y, M",
+    "# x and y are in kpc",
+    "# x[kpc] y[kpc] z[kpc]",
+    "# x y z\nx y mass",
+  )
+
+  expect parse("{beginning}\n1 1 5\n4 2 0.1\n6 7 9").map(star => star.mass) == [5.0, 0.1, 9.0]
+}
+
+test "a comment with more names than there are columns, or below a star, is ignored" {
+  expect parse("# x y z\n1 1\n4 2").map(star => star.mass) == [1.0, 1.0]
+  expect parse("1 1 5\n# x y z\n4 2 0.1").map(star => star.mass) == [5.0, 0.1]
+}
+
 test "there has to be a star" {
   expect parse(each("", "# nothing\n", "x y\n")) fails :no_stars
 }

@@ -61,6 +61,17 @@ test "a bad file is refused before the screen opens" {
   expect Log.lines.any(line => line.contains("line 2: a mass has to be"))
 }
 
+test "a file whose comment names other columns is refused, and the right ones are given" {
+  run_as_written()
+  Env.arguments = ["snapshot.txt"]
+  Fs.files["snapshot.txt"] = copy "# x y z\n1 1 5\n4 2 0.1\n6 7 9\n".bytes
+  Stdin.after(1s, "q")
+  expect main() == 2 and Stdout.out.is_empty()
+  expect Log.lines.any(line => {
+    line.contains("line 1: this comment") and line.contains("expected x y, or x y mass")
+  })
+}
+
 test "a file that isn't UTF-8 is refused with its line" {
   run_as_written()
   Env.arguments = ["bad.txt"]
