@@ -1,3 +1,5 @@
+import random
+
 test "stars read back exactly as they were written" (stars: Stars) {
   gap = each(" ", "\t", ",", " , ")
   expect parse(stars.map(star => "{star.x}{gap}{star.y}{gap}{star.mass}\n").join("")) == stars
@@ -109,6 +111,50 @@ test "a third column is the mass under any other beginning" {
 test "a comment with more names than there are columns, or below a star, is ignored" {
   expect parse("# x y z\n1 1\n4 2").map(star => star.mass) == [1.0, 1.0]
   expect parse("1 1 5\n# x y z\n4 2 0.1").map(star => star.mass) == [5.0, 0.1]
+}
+
+type Column = x | y | z | m | mass
+
+fn Column.value_for(self, star: Star) -> F64 {
+  match self {
+    :x => star.x
+    :y => star.y
+    :z => 7.0
+    :m | :mass => star.mass
+  }
+}
+
+type Extras = List<Column> where it.size <= 2
+
+// None of these names the columns, though some come close.
+const remarks: List<Text> = ["", "#", "# run 7", "# x is east", "# y z", "# x and y are in kpc"]
+
+test "columns that a comment names are loaded as it says, or that comment is refused" (
+  stars: Stars,
+  extras: Extras,
+  seed: Int,
+) {
+  var rng = random.new(seed), columns: List<Column> = [:x, :y]
+  columns.extend(extras)
+  if rng.chance(0.5) { rng.shuffle(edit columns) }
+  names =
+    columns.map(column => if rng.chance(0.5) { column.name.upper_ascii() } else { "{column.name}" })
+  (opening, closing) = each(("# ", ""), ("#", " \r"), (" ## ", " # in kpc"))
+  gap = each(" ", "\t", ",", " , ")
+
+  var lines = List.filled_by(rng.below(5), _ => copy remarks[rng.below(remarks.size)])
+  at = rng.below(lines.size + 1)
+  lines.insert(at, "{opening}{names.join(gap)}{closing}")
+  for star in stars {
+    lines.push(columns.map(column => "{column.value_for(star)}").join(" "))
+  }
+
+  text = lines.join("\n")
+  match columns {
+    [:x, :y] => expect parse(text) == stars.map(star => Star { ..star, mass: 1.0 })
+    [:x, :y, :m | :mass] => expect parse(text) == stars
+    else => expect parse(text) fails :bad_line(number, _) and number == at + 1
+  }
 }
 
 test "there has to be a star" {
