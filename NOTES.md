@@ -6,7 +6,6 @@
 - **What if a square passes the test but holds the chosen star?** That can happen once θ is above 0.7. The square is opened anyway, or the star would pull on itself.
 - **What do two stars at the very same place do to each other?** The spec has no softening, so their pull has no direction. Each is counted, with a force of zero.
 - **Worst approximations of what?** Of the chosen star's groups, since the spec is about one star. They're ranked by the length of the error that each adds to its force.
-- **Should a comment that names the columns be read?** It isn't. A file that begins `# x y z`, as NumPy writes a header, loads with z as the mass if every z is positive. Without the `#` it's refused. The alternative is to refuse both.
 - **What should the error chart show where the net force is zero?** That's so at the center of a ring or a grid. The share is "n/a" and there are no bars, though each group has an error. The alternative is to chart the error against the pulls that cancel.
 
 ## Rules that must always hold
@@ -29,5 +28,6 @@
 - Changing θ keeps the walk on the same square or star, or on the group that has taken it in. Choosing another star starts the walk again. In both cases a finished walk stays finished.
 - A click chooses the star in that cell that's nearest to its middle. A click on an empty cell chooses the nearest of all.
 - Generating other stars keeps the stage and θ. From a loaded file `g` goes to clumps, whatever `--shape` says. It comes back round to the file, and `r`, `]` and `[` do nothing while it's shown. `]` and `[` go from 2 to 100,000 stars, and `--stars` takes any count from 1.
+- A comment's names start after its leading `#`s, and end at any later `#`. If several comments name the columns, each has to be an accepted header, and the first that isn't is the line at fault. A first line with no number is a header line, even one that's refused.
 - A file is UTF-8, and its lines end with LF or CR LF. Each number in it is rounded to the nearest 64-bit float.
 - A file or an option that's refused ends the program with code 2, before the screen opens.

@@ -30,6 +30,8 @@ A force is m₁m₂/r², with G = 1 and no softening. An error is the length of 
 ## Files of stars
 Each line has `x y` or `x y mass`, between spaces or commas, and all lines have the same columns. The mass is 1 if it's left out. `#` starts a comment, and the first line may be the header `x y` or `x y mass`. Stars are numbered from 1, in the file's order.
 
+In a file with no header line, a comment line above the first star names the columns if it has just as many names as the stars have columns, and both x and y are among them, in any case. The file is then refused unless they're `x y`, `x y m` or `x y mass`, so `# x y z` and `# y x` are. Every other comment is ignored, and **a third column is otherwise always the mass**, even under `# x[kpc] y[kpc] z[kpc]`.
+
 Any units will do, as long as each mass, and the size of each coordinate that isn't 0, is from 1e-50 to 1e50. With 100,000 stars the slowest key takes about a third of a second. If they're all in very close pairs, it takes up to 2 seconds and 2 GB. With a million, choosing a star takes a few seconds, and memory reaches 1.7 GB.
 
 ## What's proved

@@ -1,14 +1,15 @@
 // Reads stars from text: x, y and perhaps a mass on each line, between spaces or commas.
 import ./gravity { Coordinate, Mass, Star, Stars }
 
-pub table Problem | message: LogLine {
-  not_text        | "it isn't UTF-8 text"
-  bare_return     | "a line has to end with LF or CR LF, and not with CR alone"
-  wrong_columns   | "expected x and y, or x, y and mass"
-  uneven_columns  | "it has more or fewer columns than the lines above"
-  not_a_number    | "something here isn't a number"
-  bad_coordinate  | "a coordinate has to be 0, or from 1e-50 to 1e50 in size"
-  bad_mass        | "a mass has to be from 1e-50 to 1e50"
+pub table Problem  | message: LogLine {
+  not_text         | "it isn't UTF-8 text"
+  bare_return      | "a line has to end with LF or CR LF, and not with CR alone"
+  wrong_columns    | "expected x and y, or x, y and mass"
+  misnamed_columns | "this comment names the columns, but expected x y, or x y mass, in that order"
+  uneven_columns   | "it has more or fewer columns than the lines above"
+  not_a_number     | "something here isn't a number"
+  bad_coordinate   | "a coordinate has to be 0, or from 1e-50 to 1e50 in size"
+  bad_mass         | "a mass has to be from 1e-50 to 1e50"
 }
 
 pub type Error = bad_line(Int, Problem) | no_stars
@@ -23,13 +24,26 @@ pub Error is Shown {
 }
 
 const byte_order_mark = "\u{feff}"
+const comment_marks = ascii_set_where(c => c == '#' or c.is_space())
 const exponent_marks = ascii_set("eE")
 
 pub fn parse(contents: [u8]) -> Stars {
-  var stars = List<Star>(), columns: Size? = none
+  var stars = List<Star>(), columns: Size? = none, lines_above = List<Str>()
   for at, line in (contents.strip_prefix(byte_order_mark) else contents).lines() {
-    fields = fields_of(line) catch problem { fail Error.bad_line(at + 1, problem) }
-    if fields.is_empty() { continue }
+    text = text_of(line) catch problem { fail Error.bad_line(at + 1, problem) }
+    fields = fields_of(text)
+    if fields.is_empty() {
+      if columns is none { lines_above.push(text) }
+      continue
+    }
+
+    // A line with no number is a header, right or wrong, and then the comments don't count.
+    if columns is none and fields.any(field => field.to_float() is not none) {
+      if lines_above.find_where(above => misnames(above, fields.size)) is some(comment_at) {
+        fail Error.bad_line(comment_at + 1, :misnamed_columns)
+      }
+    }
+
     if columns is some(expected) and fields.size != expected {
       fail Error.bad_line(at + 1, :uneven_columns)
     }
@@ -45,12 +59,16 @@ pub fn parse(contents: [u8]) -> Stars {
   stars
 }
 
-// A line with a comma is split only there, so that "1,5 2" isn't taken for three numbers.
-fn fields_of(line: [u8]) -> List<Str> {
+fn text_of(line: [u8]) -> Str {
   text = line.utf8() else fail Problem.not_text
 
   // An editor shows what follows a CR as another line, which a comment here would swallow.
   if text.trim().has('\r') { fail Problem.bare_return }
+  text
+}
+
+// A line with a comma is split only there, so that "1,5 2" isn't taken for three numbers.
+fn fields_of(text: Str) -> List<Str> {
   (content, _) = text.cut('#')
   if content.has(',') {
     content.split(',').map(field => field.trim())
@@ -63,6 +81,13 @@ fn fields_of(line: [u8]) -> List<Str> {
 fn is_header(fields: [Str]) -> Bool {
   names = fields.join(",").lower_ascii()
   names == "x,y" or names == "x,y,m" or names == "x,y,mass"
+}
+
+// Returns whether a comment names the stars' columns, but not as a header may.
+fn misnames(comment: Str, columns: Size) -> Bool {
+  lowered = comment.trim_chars(comment_marks).lower_ascii()
+  names = fields_of(lowered)
+  names.size == columns and names.has("x") and names.has("y") and not is_header(names)
 }
 
 fn parse_star(fields: [Str]) -> Star {

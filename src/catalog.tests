@@ -91,9 +91,9 @@ test "every line's star is loaded in order, or the first bad line is named" (lin
 }
 
 test "a comment that names other columns is refused" {
-  expect parse("# x y z\n1 1 5\n4 2 0.1\n6 7 9") fails :bad_line(1, _)
-  expect parse("# run 7\n#Mass, X, Y\n# seed 3\n5 1 1\n2 4 2") fails :bad_line(2, _)
-  expect parse("# y x\n1 2\n3 4") fails :bad_line(1, _)
+  expect parse("# x y z\n1 1 5\n4 2 0.1\n6 7 9") fails :bad_line(1, :misnamed_columns)
+  expect parse("# run 7\n#Mass, X, Y\n# seed 3\n5 1 1\n2 4 2") fails :bad_line(2, :misnamed_columns)
+  expect parse("# y x\n1 2\n3 4") fails :bad_line(1, :misnamed_columns)
 }
 
 test "a third column is the mass under any other beginning" {
@@ -111,6 +111,17 @@ test "a third column is the mass under any other beginning" {
 test "a comment with more names than there are columns, or below a star, is ignored" {
   expect parse("# x y z\n1 1\n4 2").map(star => star.mass) == [1.0, 1.0]
   expect parse("1 1 5\n# x y z\n4 2 0.1").map(star => star.mass) == [5.0, 0.1]
+}
+
+test "the first comment that misnames the columns is at fault, before any star" {
+  expect parse("\u{feff}# x y z\n1 1 -5") fails :bad_line(1, :misnamed_columns)
+  expect parse("# x y z\n# x y mass\n1 1 5") fails :bad_line(1, :misnamed_columns)
+  expect parse("# x y mass\n# x y z\n# y x m\n1 1 5") fails :bad_line(2, :misnamed_columns)
+}
+
+test "comments don't name the columns beside a star, or in a file with a header line" {
+  expect parse(each("1 1 5 # x y z", "x y m\n# x y z\n1 1 5"))[0].mass == 5.0
+  expect parse("# x y z\nx y z\n1 1 5") fails :bad_line(2, :not_a_number)
 }
 
 type Column = x | y | z | m | mass
@@ -153,7 +164,7 @@ test "columns that a comment names are loaded as it says, or that comment is ref
   match columns {
     [:x, :y] => expect parse(text) == stars.map(star => Star { ..star, mass: 1.0 })
     [:x, :y, :m | :mass] => expect parse(text) == stars
-    else => expect parse(text) fails :bad_line(number, _) and number == at + 1
+    else => expect parse(text) fails :bad_line(number, :misnamed_columns) and number == at + 1
   }
 }
 
