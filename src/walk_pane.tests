@@ -140,3 +140,30 @@ test "a huge s/d keeps its power of ten in the list of steps" {
   pane = screens.loaded("0 0 2e30\n1.7e11 0 7.3e10").look("2").pane
   expect pane[10].words() == "open own 2 2.74e19"
 }
+
+test "a tie that floats can't hold exactly is still a tie" {
+  // The pair's square has side 2, and its center of mass is 8/3 from star 1.
+  var screen = screens.loaded("2 0 1\n4 0 2\n6 0 1")
+  tied = screen.look("+++++2  ")
+  expect tied.pane[..4].map(row => row.words()) == [
+    "Step 3 of 5",
+    "2 stars, s=2.000, d=2.667",
+    "s/d = 0.750 ≥ θ = 0.75: fails",
+    "Open it: too wide for its distance.",
+  ]
+  expect tied.header.words().ends_with("error 0%")
+  expect screen.look(end_key).pane[18].words() == "So far 2 of 2 in 2 pulls"
+
+  grouped_pair = screen.look("+")
+  expect grouped_pair.pane[2].words() == "s/d = 0.750 < θ = 0.80: passes"
+  expect grouped_pair.pane[12].words() == "group 2 0.750 25.0%"
+  expect grouped_pair.header.words().ends_with("error 25.0%")
+  expect screen.look("3").pane[12].words() == "1 2 0.750 25.0% 25.0%"
+}
+
+test "an s/d of 0.74999875 is no tie" {
+  pane = screens.loaded("2 0 1\n4 0 2\n6 0 1.00001").look("+++++2  ").pane
+  expect pane[0].words() == "Step 3 of 3"
+  expect pane[2].words() == "s/d = 0.749 < θ = 0.75: passes"
+  expect pane[18].words() == "So far 2 of 2 in 1 pull"
+}
