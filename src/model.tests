@@ -1,5 +1,5 @@
 // Barnes-Hut as SPEC.md and NOTES.md describe it, for other modules' tests to compare with. It uses
-// none of the program's arithmetic, so it rounds differently, and isn't for stars that tie.
+// none of the program's arithmetic, so it rounds differently.
 import ./gravity { Star, StarId }
 import ./vector { Vector }
 
@@ -21,6 +21,11 @@ pub data Visit {
 }
 
 pub fn Visit.ratio(self) -> F64 { @area.side / @distance }
+
+// An s/d that's short of θ by less than a billionth of θ is a tie, which doesn't pass.
+pub fn passes(side: F64, distance: F64, theta: F64) -> Bool {
+  side <= 0.999_999_999 * theta * distance
+}
 
 pub fn Visit.error(self) -> Vector { Vector { x: @used.x - @exact.x, y: @used.y - @exact.y } }
 
@@ -70,7 +75,7 @@ fn visits_in(
   } else if members.size == 1 {
     :alone
   } else {
-    if area.side < theta * distance { :group } else { :opened }
+    if passes(area.side, distance, theta) { :group } else { :opened }
   }
 
   pulls: List<Vector> = if kind is :group | :alone {

@@ -33,12 +33,23 @@ test "a ratio of any size fits its column, and reads back close to its value" {
   }
 }
 
-test "a ratio reads as below a threshold exactly when it is" {
+test "a ratio within a billionth of the next shown value reads as that, and no other does" {
+  whole = each(0.0, 40.0, 997.0)
+  for thousandths in 1..=2500 {
+    next = F64(thousandths) * 0.001 + whole
+    expect ratio(next * (1.0 - 0.999e-9)) == next.to_fixed(3)
+    expect ratio(next * (1.0 - 1.001e-9)) == (next - 0.001).to_fixed(3)
+  }
+
+  expect [999.9999991, 999.9999989].map(value => ratio(value)) == ["1000", "999.999"]
+}
+
+test "a ratio reads as below a threshold exactly when it's below it and no tie" {
   for twentieths in 1..=40 {
     limit = F64(twentieths) / 20.0
-    for value in [limit - 0.0004, limit.nextafter(0.0), limit, limit.nextafter(9.0)] {
+    for value in [limit - 0.0004, limit - 1e-8, limit.nextafter(0.0), limit, limit.nextafter(9.0)] {
       shown = ratio(value).to_float() else panic("a small ratio is a number")
-      expect (shown < limit) == (value < limit)
+      expect (shown < limit) == (value < limit * 0.999_999_999)
     }
   }
 }

@@ -82,7 +82,9 @@ spec fn is_justified(step: Step, star: Star, chosen: StarId, threshold: Threshol
   side = max(square.right - square.left, square.top - square.bottom)
   distance = (center.x - star.x).hypot(center.y - star.y)
   due = OpeningTest { side, distance, threshold }
-  is_far = side / distance < F64(threshold.twentieths) / 20.0
+  (ratio, theta) = (side / distance, F64(threshold.twentieths) / 20.0)
+  is_tie = theta - ratio < 1e-9 * theta
+  is_far = ratio < theta and not is_tie
   is_own = step.node.members.has(chosen)
   match step.decision {
     :group(shown) => identical(shown, due) and is_far and not is_own

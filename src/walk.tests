@@ -1,4 +1,5 @@
 import ./gravity { Stars }
+import ./numbers
 import ./samples
 
 fn walk_of(stars: Stars, chosen: StarId, twentieths: Int) -> Walk {
@@ -22,6 +23,61 @@ test "a square that ties with the threshold is opened, and one below it is a gro
   pair = samples.at([(0.0, 0.0), (8.0, 0.0), (8.0, 0.0)])
   expect walk_of(pair, 0, 10).outline() == "own self open 1 2"
   expect walk_of(pair, 0, 11).outline() == "own self group[1, 2]"
+}
+
+// With whole places and masses on the x axis, s/d is a fraction that needs no rounding.
+fn expect_as_on_paper(stars: Stars, twentieths: Int) {
+  for step in walk_of(stars, 0, twentieths).steps {
+    opening = step.decision.opening() else continue
+    above = step.node.square.side() * step.node.members.sum(id => stars[id].mass)
+    below = step.node.members.sum(id => stars[id].mass * (stars[id].x - stars[0].x))
+    passes = 20.0 * above < F64(twentieths) * below
+    expect opening.passes() == passes
+    expect (step.decision is :group(_)) == (passes and not step.node.members.has(0))
+    expect numbers.ratio(opening.ratio()) == ((1000.0 * above / below).floor() / 1000.0).to_fixed(3)
+  }
+}
+
+test "every small example is decided and shown as it is on paper" {
+  (near_mass, far_mass) = (F64(each(1..=4)), F64(each(1..=4)))
+  for near in 3..=10 {
+    for far in near..=10 {
+      stars = [
+        Star { x: 2.0, y: 0.0, mass: 1.0 },
+        Star { x: F64(near), y: 0.0, mass: near_mass },
+        Star { x: F64(far), y: 0.0, mass: far_mass },
+      ]
+
+      for twentieths in 0..=max_twentieths { expect_as_on_paper(stars, twentieths) }
+    }
+  }
+}
+
+fn opening_at(ratio: F64, twentieths: Int) -> OpeningTest {
+  OpeningTest { side: ratio, distance: 1.0, threshold: Threshold { twentieths } }
+}
+
+test "a tie reaches a billionth of the threshold below it" {
+  for twentieths in 1..=max_twentieths {
+    theta = F64(twentieths) * 0.05
+    expect not opening_at(theta * (1.0 - 0.999e-9), twentieths).passes()
+    expect opening_at(theta * (1.0 - 1.001e-9), twentieths).passes()
+  }
+}
+
+test "s/d reads as below the threshold just when it passes, at each float near a tie's edges" {
+  for twentieths in 0..=max_twentieths {
+    theta = Threshold { twentieths }.value()
+    for edge in [theta * (1.0 - 1e-9), theta] {
+      var ratio = edge
+      for _ in 0..8 { ratio = ratio.nextafter(0.0) }
+      for _ in 0..16 {
+        shown = numbers.ratio(ratio).to_float() else panic("a small ratio is a number")
+        expect (shown < theta) == opening_at(ratio, twentieths).passes()
+        ratio = ratio.nextafter(9.0)
+      }
+    }
+  }
 }
 
 test "a far quarter is one mass, beside a star that's counted alone" {

@@ -8,7 +8,7 @@ fn due_force(name: Str, force: Vector) -> Text {
 
 fn due_explanation(case: Case, visit: Visit, total: model.Sum) -> List<Text> {
   theta = F64(case.twentieths) * 0.05
-  passes = visit.ratio() < theta
+  passes = model.passes(visit.area.side, visit.distance, theta)
   (sign, verdict) = if passes { ("<", "passes") } else { ("≥", "fails") }
   tested: List<Text> = [
     "{visit.members.size} stars, s={quantity(visit.area.side)}, d={quantity(visit.distance)}",
@@ -107,7 +107,8 @@ test "the cases have every kind of step, and an own square that passes" {
   kinds = each(cases).visits().map(visit => visit.kind)
   expect model.Kind.all.all(kind => kinds.has(kind))
   expect cases.any(case => case.visits().any(visit => {
-    visit.kind is :own and visit.ratio() < F64(case.twentieths) * 0.05
+    visit.kind is :own
+      and model.passes(visit.area.side, visit.distance, F64(case.twentieths) * 0.05)
   }))
 }
 
