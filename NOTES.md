@@ -2,7 +2,6 @@
 
 ## Open questions about the spec
 - **Which test of size against distance?** The classic one: s/d < θ, where s is the square's side and d runs from the chosen star to the square's center of mass. A tie opens the square.
-- **Should a tie be judged exactly?** It's judged on 64-bit floats, so rounding can break it. For the stars `2 0 1`, `4 0 2` and `6 0 1`, the pair's s/d is exactly 0.75, but it shows as 0.749 and passes at θ = 0.75. The alternative is to open any square within a hair of θ.
 - **What if a square passes the test but holds the chosen star?** That can happen once θ is above 0.7. The square is opened anyway, or the star would pull on itself.
 - **What do two stars at the very same place do to each other?** The spec has no softening, so their pull has no direction. Each is counted, with a force of zero.
 - **Worst approximations of what?** Of the chosen star's groups, since the spec is about one star. They're ranked by the length of the error that each adds to its force.
@@ -11,7 +10,7 @@
 ## Rules that must always hold
 1. Every other star contributes exactly once, alone or within one group.
 2. A star never pulls on itself, alone or within a group.
-3. A square is accepted as a group only when it passes the test that's on the screen.
+3. A square is accepted as a group only when it passes the test that's on the screen, and the s/d that's shown reads as below θ just when the test passes.
 4. The exact force beside a group is the sum of its members' pulls, and the groups' errors add up to the whole error.
 5. What's on the screen is for the star and the threshold that it names, never for earlier ones.
 6. A file's stars are all loaded as written, or the file is refused with the line at fault.
@@ -22,7 +21,7 @@
 - A star on a dividing line belongs to the east or the north of it. The walk goes depth first: northwest, northeast, southwest, southeast.
 - A square with one star isn't tested, and an empty one isn't a step.
 - Stars at one place, or too close for a 64-bit float to divide their square, share a last square. It's tested like any other, and if it's opened they count one by one.
-- s/d is shown rounded down, so that it never seems to contradict the decision. From 1,000 up it's rounded to the digits that fit. The share of work saved is rounded down too.
+- From 1,000 up, s/d is rounded to the nearest value whose digits fit. The share of work saved is rounded down.
 - An error's share is "n/a" when the exact force is zero, or is under 1e-12 of the stars' own pulls that make it up.
 - The program starts on star 1, with θ = 0.50.
 - Changing θ keeps the walk on the same square or star, or on the group that has taken it in. Choosing another star starts the walk again. In both cases a finished walk stays finished.

@@ -25,6 +25,8 @@ It needs a terminal of 80 by 24 or more, with a font that has braille. A larger 
 | `g` `r` `]` `[` | Generate another shape, another seed, more stars or fewer |
 | `?` `q` | Help, quit |
 
+A tie opens the square. So that rounding can't break one, an s/d that's short of θ by less than a billionth of θ counts as a tie. s/d is shown rounded down, except that one within a billionth of the next shown value reads as that value.
+
 A force is m₁m₂/r², with G = 1 and no softening. An error is the length of the difference between two forces. It's given as a share of the group's own exact **pull**, and of the exact **net** force on the star. Errors point different ways, so their shares don't simply add. Work is the number of pulls that are worked out, against one for every other star. The tests of squares are counted separately.
 
 ## Files of stars
@@ -39,7 +41,7 @@ For any stars, any chosen star and any threshold:
 - Dividing a square never loses a star or repeats one, and each star lies within every square that lists it.
 - A square's mass is the sum of its members' masses, and its center of mass is the average of their places, weighted by mass.
 - The walk's steps count every other star exactly once, alone or in one group, and never count the chosen star.
-- A step accepts a square as a group only if s/d < θ and the square doesn't hold the chosen star. A step opens a square only if one of those is false. The step records the s, d and θ that decided it.
+- A step accepts a square as a group only if s/d is short of θ by a billionth of θ or more, and the square doesn't hold the chosen star. A step opens a square only if one of those is false. The step records the s, d and θ that decided it.
 - A star alone adds its own pull, with no error. A group adds the pull of its mass from its center. Its exact force is the sum of its members' pulls, and its error is the difference. An opened square and the chosen star's own step add no force and count no star.
 - The sums so far and the totals add up just those steps' forces, errors and counts. A total always counts one star fewer than there are.
 - The list of the worst has every group once and nothing else, and no group comes just before one with a larger error.
@@ -49,7 +51,7 @@ For any stars, any chosen star and any threshold:
 - **At the screen.** They're about the numbers that the panes and the map are drawn from, and not about the drawing.
 - **At one pull.** They say which pulls are added. That a pull is m₁m₂/r² toward its source is only tested.
 - **At the steps that are taken.** They say that each step is right. That the walk tests every square that it reaches, and so misses no shortcut, is only tested.
-- **At rounding.** Sums, averages and differences are those of 64-bit floats, taken in a fixed order. No proof says how far they are from the true values. So an exact tie between s/d and θ can go either way, and a group's error includes the rounding of its center of mass.
+- **At rounding.** Sums, averages and differences are those of 64-bit floats, taken in a fixed order. No proof says how far they are from the true values. So a group's error includes the rounding of its center of mass. A tie can still be broken where rounding moves s/d by more than a billionth, as it can for stars that are millions of times farther from the origin than from each other.
 - **At a crash.** They cover the calls that return. Indexes, counts and the ranges of masses and coordinates are checked at run time.
 
 ## What's only tested
@@ -57,6 +59,7 @@ For any stars, any chosen star and any threshold:
 - The shape of the tree: that the outermost square is the smallest, that squares are halved until their stars part, which way a star on a line goes, and the counts for each level.
 - The shares of error and of work saved, and when a share is "n/a".
 - The screen. For three scatters, at every step, the panes' numbers, the charts' bars and each cell of the map are compared with that plain version. Ties and stars at one place have cases that are worked out by hand.
-- That a ratio reads as below θ just when it is, what each key and click does, and that no keys leave old results on the screen.
+- That small examples on a line are decided and shown as exact fractions say, ties included.
+- That s/d reads as below θ just when the test passes, what each key and click does, and that no keys leave old results on the screen.
 - That the chosen star is always on the map, and that a pane cuts no number short. A count of over a million stars can be cut, and then ends in "…".
 - Reading files, generating stars, and that the program doesn't crash.

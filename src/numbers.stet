@@ -1,4 +1,5 @@
 // Numbers as the screen shows them.
+import ./tie
 
 // Shows four significant digits, or as many as leave room in `width` for the power of ten.
 pub fn quantity(value: F64, width: Size = 10) -> Text {
@@ -48,14 +49,12 @@ pub fn rounded_down(value: F64, places: Size) -> Text {
 pub const ratio_width = 7
 
 // Shows a square's side over its distance, to be read against the threshold.
+// One that ties with the next value that can be shown reads as that value.
 pub fn ratio(value: F64) -> Text {
-  if value < 1000.0 {
-    rounded_down(value, 3)
-  } else if value.is_finite() {
-    quantity(value, ratio_width)
-  } else {
-    "∞"
-  }
+  if not value.is_finite() { return "∞" }
+  if not tie.is_clearly_below(value, 1000.0) { return quantity(value, ratio_width) }
+  nearest = value.round_to(3)
+  rounded_down(if tie.is_clearly_below(value, nearest) { value } else { nearest }, 3)
 }
 
 // Rounds down, since the method never saves all of the work.

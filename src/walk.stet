@@ -2,6 +2,7 @@
 part walk_proofs
 
 import ./gravity { Star, StarId }
+import ./tie
 import ./tree { Node, Tree, is_true_to }
 
 // The opening threshold θ, from 0 to 2, counted in steps of 0.05.
@@ -21,7 +22,7 @@ pub data OpeningTest { side: F64, distance: F64, threshold: Threshold }
 // This is infinite for a star that sits on the center of mass, and so never passes.
 pub fn OpeningTest.ratio(self) -> F64 { @side / @distance }
 
-pub fn OpeningTest.passes(self) -> Bool { @ratio() < @threshold.value() }
+pub fn OpeningTest.passes(self) -> Bool { tie.is_clearly_below(@ratio(), @threshold.value()) }
 
 pub type Decision =
   | open_own(OpeningTest)   // The square holds the chosen star, so the test can't save it.
