@@ -87,8 +87,23 @@ test "the two shares, worked out by hand" {
   expect pane[12].words() == "1 2 0.571 5.96% 0.26%"
 }
 
-test "where the pulls cancel, the error has no share and no bar" {
+const no_chart = "The net force is zero, so the error can't be charted as a share of it."
+
+fn paragraph(rows: [Row]) -> Text { rows.map(row => row.words()).join(" ").trim() }
+
+test "where the pulls cancel, the error has no share, and a sentence stands for its bars" {
   pane = screens.loaded("0 0\n1 0\n-1 0").look("3").pane
   expect pane[4].words() == "Error: n/a of the net (log scale)"
-  expect bar_heights(pane[5..8]).all(height => height == 0)
+  expect paragraph(pane[5..8]) == no_chart
+}
+
+test "the work and the worst groups stay where the pulls cancel, and another star has bars" {
+  var screen = screens.loaded("0 0\n4 1\n5 1\n-4 -1\n-5 -1")
+  pane = screen.look("3").pane
+  expect paragraph(pane[5..8]) == no_chart
+  expect pane[0].words() == "Work: 2 pulls, not 4" and bar_heights(pane[1..4])[10] == 12
+  expect pane[12..].count(row => row.words().ends_with(" 3.31% n/a")) == 2
+
+  expect not screen.press("n").contains("The net force is zero")
+  expect bar_heights(screen.look("").pane[5..8]).any(height => height > 0)
 }
