@@ -1,5 +1,8 @@
 // The charts and the list are read off the screen, and compared with what the model works out.
+import ./gravity { Star, Stars }
 import ./model { size_of }
+import ./samples
+import ./scatter { Recipe }
 import ./screens { Case, Row, cases }
 
 // Returns each bar's height in eighths of a row. A bar has to stand on the bottom row, with no gap.
@@ -106,4 +109,37 @@ test "the work and the worst groups stay where the pulls cancel, and another sta
 
   expect not screen.press("n").contains("The net force is zero")
   expect bar_heights(screen.look("").pane[5..8]).any(height => height > 0)
+}
+
+// Star 1 is at the origin, and each of `half` has a twin opposite it.
+fn balanced(half: Stars) -> Stars {
+  samples.at([(0.0, 0.0)]) + half + half.map(star => Star { ..star, x: -star.x, y: -star.y })
+}
+
+fn expect_no_hidden_error(stars: Stars) {
+  var screen = screens.showing(stars)
+  pane = screen.look("3").pane
+  if pane[4].words().contains("n/a") {
+    expect paragraph(pane[5..8]) == no_chart
+  } else {
+    expect bar_heights(pane[5..8]).map(height => height > 0)
+      == screen.app.study.sweep.map(total => size_of(total.error) > 0.0)
+  }
+}
+
+test "each threshold that has an error has a bar, or the pane says why there are none" (
+  grid: samples.GridStars,
+) {
+  stars = samples.from_grid(grid)
+  expect_no_hidden_error(each(stars, balanced(stars)))
+}
+
+test "no bar is missing where the net force is only just told from zero" {
+  // Each threshold adds up the same pulls in its own order, so their sums differ a little.
+  stars = balanced(scatter.generate(Recipe { shape: :even, count: 12, seed: 1 }))
+  gross = model.visits(stars, 0, 0).sum(visit => visit.gross)
+  for nudge in -20..=20 {
+    tipping = Star { x: 1.0, y: 0.0, mass: 1e-12 * gross * (1.0 + 1e-5 * F64(nudge)) }
+    expect_no_hidden_error(stars + [tipping])
+  }
 }
