@@ -5,7 +5,6 @@
 - **What if a square passes the test but holds the chosen star?** That can happen once θ is above 0.7. The square is opened anyway, or the star would pull on itself.
 - **What do two stars at the very same place do to each other?** The spec has no softening, so their pull has no direction. Each is counted, with a force of zero.
 - **Worst approximations of what?** Of the chosen star's groups, since the spec is about one star. They're ranked by the length of the error that each adds to its force.
-- **What should the error chart show where the net force is zero?** That's so at the center of a ring or a grid. The share is "n/a" and there are no bars, though each group has an error. The alternative is to chart the error against the pulls that cancel.
 
 ## Rules that must always hold
 1. Every other star contributes exactly once, alone or within one group.
@@ -22,7 +21,7 @@
 - A square with one star isn't tested, and an empty one isn't a step.
 - Stars at one place, or too close for a 64-bit float to divide their square, share a last square. It's tested like any other, and if it's opened they count one by one.
 - From 1,000 up, s/d is rounded to the nearest value whose digits fit. The share of work saved is rounded down.
-- An error's share is "n/a" when the exact force is zero, or is under 1e-12 of the stars' own pulls that make it up.
+- An error's share is "n/a" when the exact force is zero, or is under 1e-12 of the stars' own pulls that make it up. A sentence that says so then stands in place of the error's bars, even if there are no groups. The chart of work and the list of worst groups stay.
 - The program starts on star 1, with θ = 0.50.
 - Changing θ keeps the walk on the same square or star, or on the group that has taken it in. Choosing another star starts the walk again. In both cases a finished walk stays finished.
 - A click chooses the star in that cell that's nearest to its middle. A click on an empty cell chooses the nearest of all.

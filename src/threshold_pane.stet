@@ -19,7 +19,7 @@ pub fn show(edit app: App) {
   heading("Work: {total.pulls().with_noun("pull", "pulls")}, not {total.stars.with_commas()}")
   chart(sweep.map(each => 1.0 - each.saved()), current, :green)
   heading("Error: {percent(total.share(total.error))} of the net (log scale)")
-  chart(sweep.map(each => error_height(each)), current, :red)
+  error_chart(sweep, current)
   ui.canvas(height: :fixed(1), (edit frame) => {
     frame.put(0, 0, axis, muted)
     under = axis.char_list()[current]
@@ -38,9 +38,20 @@ pub fn show(edit app: App) {
   }
 }
 
+fn error_chart(sweep: [Tally], current: Size) {
+  // Each threshold rounds the net force its own way. Going by one gives all the bars or none.
+  shares = sweep.filter_map(each => sweep[current].share(each.error))
+  if shares.is_empty() {
+    ui.column(height: :fixed(chart_rows), () => {
+      ui.text("The net force is zero, so the error can't be charted as a share of it.")
+    })
+  } else {
+    chart(shares.map(share => error_height(share)), current, :red)
+  }
+}
+
 // The chart runs from 0.001% to 100%.
-fn error_height(total: Tally) -> F64 {
-  share = total.share(total.error) else return 0.0
+fn error_height(share: F64) -> F64 {
   if share == 0.0 { 0.0 } else { (share.log10() / 5.0 + 1.0).clamp(0.01, 1.0) }
 }
 
