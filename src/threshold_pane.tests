@@ -143,3 +143,12 @@ test "no bar is missing where the net force is only just told from zero" {
     expect_no_hidden_error(stars + [tipping])
   }
 }
+
+const no_groups = "There are no groups, so the force is exact."
+
+test "two stars are never told to raise the threshold, but three that it would group are" {
+  pair = screens.loaded("0 0\n1 0").look("3{"+".repeat(each(0, 30))}").pane
+  expect paragraph(pair[11..]) == no_groups
+  tied = screens.loaded("2 0 1\n4 0 2\n6 0 1").look("3+++++").pane
+  expect paragraph(tied[11..]) == "{no_groups} Press + to raise θ."
+}
