@@ -4,6 +4,7 @@ import ./model { size_of }
 import ./samples
 import ./scatter { Recipe }
 import ./screens { Case, Row, cases }
+import ./walk
 
 // Returns each bar's height in eighths of a row. A bar has to stand on the bottom row, with no gap.
 fn bar_heights(rows: [Row]) -> List<Int> {
@@ -151,4 +152,20 @@ test "two stars are never told to raise the threshold, but three that it would g
   expect paragraph(pair[11..]) == no_groups
   tied = screens.loaded("2 0 1\n4 0 2\n6 0 1").look("3+++++").pane
   expect paragraph(tied[11..]) == "{no_groups} Press + to raise θ."
+}
+
+type FewStars = List<samples.GridStar> where 1 <= it.size <= 5
+
+test "the pane says to press + just when there's no group, and pressing it brings one" (
+  grid: FewStars,
+  at: walk.Threshold,
+) {
+  var screen = screens.showing(samples.from_grid(grid))
+  shift = if at.twentieths < 10 { "-" } else { "+" }
+  text = paragraph(screen.look("3{shift.repeat((at.twentieths - 10).abs())}").pane)
+  has_groups = screen.app.ledger().total.groups > 0
+  _ = screen.press("+".repeat(walk.max_twentieths))
+  gains_groups = not has_groups and screen.app.ledger().total.groups > 0
+  expect text.contains(no_groups) == not has_groups
+  expect text.contains("Press + to raise θ.") == gains_groups
 }
