@@ -32,7 +32,9 @@ pub fn show(edit app: App) {
   )
   heading("Worst groups, by the error they add")
   if total.groups == 0 {
-    ui.text("There are no groups, so the force is exact. Press + to raise θ.")
+    can_gain_groups = sweep[current + 1..].any(higher => higher.groups > 0)
+    advice = if can_gain_groups { " Press + to raise θ." } else { "" }
+    ui.text("There are no groups, so the force is exact.{advice}")
   } else {
     worst_list(edit app)
   }
