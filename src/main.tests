@@ -84,3 +84,17 @@ test "a missing file, or no stars to generate, is refused" {
   Env.arguments = each(["missing.txt"], ["--stars=0"], ["--shape=cube"])
   expect main() == 2 and Stdout.out.is_empty()
 }
+
+test "more than a million stars are refused, with the limit" {
+  run_as_written()
+  Env.arguments = ["--stars", each("99999999999", "1000001")]
+  expect main() == 2 and Stdout.out.is_empty()
+  expect Log.lines.any(line => line.replace(",", "").contains("1000000"))
+}
+
+test "--help gives the limit on stars" {
+  run_as_written()
+  Env.arguments = ["--help"]
+  expect cli.read<Options>("near-stars", prints_help: false) fails cli.Error { help, .. }
+    and help.any(line => "{line}".contains("--stars") and "{line}".contains("1000000"))
+}
