@@ -98,3 +98,14 @@ test "--help gives the limit on stars" {
   expect cli.read<Options>("near-stars", prints_help: false) fails cli.Error { help, .. }
     and help.any(line => "{line}".contains("--stars") and "{line}".contains("1000000"))
 }
+
+test "any count above a million is refused with the limit, however many digits it has" (
+  excess: u32,
+  zeros: u8,
+) {
+  run_as_written()
+  count = "{1_000_001 + Int(excess)}{"0".repeat(Int(zeros) % 30)}"
+  Env.arguments = [each("--stars", "-n"), count]
+  expect main() == 2 and Stdout.out.is_empty()
+  expect Log.lines.any(line => line.replace(",", "").contains("1000000"))
+}
