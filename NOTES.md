@@ -26,7 +26,7 @@
 - The program starts on star 1, with θ = 0.50.
 - Changing θ keeps the walk on the same square or star, or on the group that has taken it in. Choosing another star starts the walk again. In both cases a finished walk stays finished.
 - A click chooses the star in that cell that's nearest to its middle. A click on an empty cell chooses the nearest of all.
-- Generating other stars keeps the stage and θ. From a loaded file `g` goes to clumps, whatever `--shape` says. It comes back round to the file, and `r`, `]` and `[` do nothing while it's shown. `]` and `[` go from 2 to 100,000 stars, and `--stars` takes any count from 1.
+- Generating other stars keeps the stage and θ. From a loaded file `g` goes to clumps, whatever `--shape` says. It comes back round to the file, and `r`, `]` and `[` do nothing while it's shown. `]` and `[` go from 2 to 100,000 stars, and `--stars` takes any count from 1 to 1,000,000. A file may have any number.
 - A comment's names start after its leading `#`s, and end at any later `#`. If several comments name the columns, each has to be an accepted header, and the first that isn't is the line at fault. A first line with no number is a header line, even one that's refused.
 - A file is UTF-8, and its lines end with LF or CR LF. Each number in it is rounded to the nearest 64-bit float.
 - A file or an option that's refused ends the program with code 2, before the screen opens.

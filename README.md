@@ -6,7 +6,7 @@ Steps through the Barnes-Hut calculation of gravity on one star, in a terminal. 
     tmp/main --shape spiral --stars 5000 --seed 7
     tmp/main samples/self-pull.txt        # stars from a file
 
-It needs a terminal of 80 by 24 or more, with a font that has braille. A larger one gives a sharper map.
+It needs a terminal of 80 by 24 or more, with a font that has braille. A larger one gives a sharper map. `--stars` goes up to 1,000,000, and a file has no limit.
 
 ## The three stages
 1. **Tree.** The scatter is cut into nested squares, a level at a time.

@@ -25,6 +25,12 @@ Options is cli.Cli { file as "FILE", shape as "--shape", stars as "-n --stars" }
 // How long the program has to finish after a signal such as SIGTERM.
 const time_to_stop = 5s
 
+// Of a count that's too long for an Int, cli only says that it's out of range.
+fn with_star_limit(take e: cli.Error) -> cli.Error {
+  if e.reason is not :invalid or "{e.name}" != "--stars" { return e }
+  cli.invalid("near-stars", "--stars must be 1 to {scatter.max_count}")
+}
+
 fn load(path: Path) -> StarFile {
   stars = catalog.parse(io.read(path))
   shown = "{path.display()}"
@@ -46,7 +52,7 @@ fn run_on_screen(edit app: App) -> ui.Ending {
 }
 
 fn main() -> u8 {
-  options = cli.read<Options>("near-stars") catch e { return cli.report(e) }
+  options = cli.read<Options>("near-stars") catch e { return cli.report(with_star_limit(e)) }
   file = options.file.map(named => load(named.path())) catch e {
     return io.report(2, "near-stars: can't load the stars: {e}")
   }

@@ -6,7 +6,9 @@ import ./vector { Vector }
 
 pub type Shape = clumps | spiral | even
 
-pub type Count = Int where it >= 1
+pub const max_count = 1_000_000
+
+pub type Count = Int where 1 <= it <= max_count
 
 pub data Recipe { shape: Shape, count: Count, seed: Int }
 
