@@ -1,10 +1,10 @@
-// Loads 100,000 stars into the built program, PROGRAM, on a terminal of its own, and goes through
-// the three stages. Whole screens are tested in src/view.tests.
+// Runs the built program, PROGRAM, on a terminal of its own. It goes through the three stages with
+// 100,000 stars from a file, and walks a million that are generated. Whole screens are tested in
+// src/view.tests.
 import exec
 import io
 import net
 import random
-import settings
 import tasks
 import extra/tui
 
@@ -26,8 +26,8 @@ fn save_galaxy() {
   io.save("galaxy.csv", text)
 }
 
-fn main() {
-  program = settings.program("PROGRAM") else panic("PROGRAM isn't set")
+// Types each turn's keys and waits for its text, and then quits.
+fn play(command: exec.Command, turns: [(Str, Str)]) {
   options = exec.Start {
     input: :terminal,
     output: :terminal,
@@ -36,17 +36,10 @@ fn main() {
     input_permit: exec.any_input(),
   }
 
-  save_galaxy()
-  :started(child) = exec.start("{program} galaxy.csv", options) else panic("it didn't start")
+  :started(child) = exec.start(command, options) else panic("it didn't start")
   terminal = Exec.stream(child, :input) else panic("it has no terminal")
   var screen = tui.Pane.new(80, 24, 0)
-  for (keys, text) in [
-    ("", "100,000 stars · galaxy.csv"),
-    ("\x1b[F", "The tree is finished"),
-    ("2\x1b[F", "So far 99,999 of 99,999"),
-    ("#100000\r", "#100000  θ = 0.50"),
-    ("3----------", "Work: 99,999 pulls, not 99,999"),
-  ] {
+  for (keys, text) in turns {
     terminal.add(keys.bytes)
     wait_for(terminal, edit screen, text)
   }
@@ -56,4 +49,22 @@ fn main() {
   // Read to the end, since it can't end while the terminal's buffer is full.
   while tasks.limit_waits(60s, () => terminal.next()) is not none {}
   if not exec.wait_for_end(child) is :exited(0) { panic("it didn't end cleanly") }
+}
+
+fn main() {
+  program = Env.get("PROGRAM") else panic("PROGRAM isn't set")
+  save_galaxy()
+  play("{program} galaxy.csv", [
+    ("", "100,000 stars · galaxy.csv"),
+    ("\x1b[F", "The tree is finished"),
+    ("2\x1b[F", "So far 99,999 of 99,999"),
+    ("#100000\r", "#100000  θ = 0.50"),
+    ("3----------", "Work: 99,999 pulls, not 99,999"),
+  ])
+
+  play("{program} --stars 1000000", [
+    ("", "1,000,000 stars · clumps"),
+    ("2\x1b[F", "So far 999,999 of 999,999"),
+    ("----------", "999,999 pulls"),
+  ])
 }
