@@ -168,3 +168,21 @@ test "an s/d of 0.74999875 is no tie" {
   expect pane[2].words() == "s/d = 0.749 < θ = 0.75: passes"
   expect pane[18].words() == "So far 2 of 2 in 1 pull"
 }
+
+// The longest count of each length, for up to a million stars.
+const counts: List<Size> = [0, 1, 99, 999, 9999, 99_999, 999_999]
+
+test "the heading of the sum fits for up to a million stars, in its usual words where they fit" {
+  (pulls, counted, others) = (each(counts), each(counts), each(counts))
+  if not pulls <= counted <= others { return }
+  var session = ui.Session.new((widgets.pane_width, 4))
+  frame = session.render((edit provider) => with ui.View = edit provider {
+    so_far(Tally { stars: counted, singles: pulls }, Tally { stars: others })
+  })
+
+  shown = frame.text().lines()[0].replace("─", "").trim()
+  start = "So far {counted.with_commas()} of {others.with_commas()}"
+  end = pulls.with_noun("pull", "pulls")
+  expect shown.starts_with(start) and shown.ends_with(" {end}")
+  if "{start} in {end}".size <= widgets.pane_width { expect shown == "{start} in {end}" }
+}
