@@ -22,6 +22,7 @@
 - Stars at one place, or too close for a 64-bit float to divide their square, share a last square. It's tested like any other, and if it's opened they count one by one.
 - From 1,000 up, s/d is rounded to the nearest value whose digits fit. The share of work saved is rounded down.
 - An error's share is "n/a" when the exact force is zero, or is under 1e-12 of the stars' own pulls that make it up. A sentence that says so then stands in place of the error's bars, even if there are no groups. The chart of work and the list of worst groups stay.
+- Where "So far A of B in C pulls" is too long for the pane, it reads "So far A of B: C pulls".
 - Where there are no groups, stage 3 says so. It adds "Press + to raise θ" only if some higher θ gives the chosen star a group.
 - The program starts on star 1, with θ = 0.50.
 - Changing θ keeps the walk on the same square or star, or on the group that has taken it in. Choosing another star starts the walk again. In both cases a finished walk stays finished.

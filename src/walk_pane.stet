@@ -6,7 +6,7 @@ import ./ledger { Tally }
 import ./numbers { percent, quantity }
 import ./vector { Vector }
 import ./walk { Decision, OpeningTest, Step }
-import ./widgets { heading, muted, number_column }
+import ./widgets { heading, muted, number_column, pane_width }
 
 const opened = Style { color: :yellow }
 const grouped = Style { color: :cyan }
@@ -130,7 +130,9 @@ fn name_of(decision: Decision) -> (Text, Style) {
 
 fn so_far(tally: Tally, total: Tally) {
   counted = "{tally.stars.with_commas()} of {total.stars.with_commas()}"
-  heading("So far {counted} in {tally.pulls().with_noun("pull", "pulls")}")
+  pulls = tally.pulls().with_noun("pull", "pulls")
+  title = "So far {counted} in {pulls}"
+  heading(if title.char_count() <= pane_width { title } else { "So far {counted}: {pulls}" })
   force_row("tree", tally.used)
   force_row("exact", tally.exact)
   force_row("error", tally.error)

@@ -175,7 +175,7 @@ const counts: List<Size> = [0, 1, 99, 999, 9999, 99_999, 999_999]
 test "the heading of the sum fits for up to a million stars, in its usual words where they fit" {
   (pulls, counted, others) = (each(counts), each(counts), each(counts))
   if not pulls <= counted <= others { return }
-  var session = ui.Session.new((widgets.pane_width, 4))
+  var session = ui.Session.new((pane_width, 4))
   frame = session.render((edit provider) => with ui.View = edit provider {
     so_far(Tally { stars: counted, singles: pulls }, Tally { stars: others })
   })
@@ -184,5 +184,5 @@ test "the heading of the sum fits for up to a million stars, in its usual words 
   start = "So far {counted.with_commas()} of {others.with_commas()}"
   end = pulls.with_noun("pull", "pulls")
   expect shown.starts_with(start) and shown.ends_with(" {end}")
-  if "{start} in {end}".size <= widgets.pane_width { expect shown == "{start} in {end}" }
+  if "{start} in {end}".size <= pane_width { expect shown == "{start} in {end}" }
 }
