@@ -1,10 +1,7 @@
 # Notes
 
 ## Open questions about the spec
-- **Which test of size against distance?** The classic one: s/d < θ, where s is the square's side and d runs from the chosen star to the square's center of mass. A tie opens the square.
-- **What if a square passes the test but holds the chosen star?** That can happen once θ is above 0.7. The square is opened anyway, or the star would pull on itself.
-- **What do two stars at the very same place do to each other?** The spec has no softening, so their pull has no direction. Each is counted, with a force of zero.
-- **Worst approximations of what?** Of the chosen star's groups, since the spec is about one star. They're ranked by the length of the error that each adds to its force.
+None.
 
 ## Rules that must always hold
 1. Every other star contributes exactly once, alone or within one group.
@@ -16,18 +13,22 @@
 7. A square surrounds its members, and its mass and center of mass are theirs.
 
 ## Other rules
+- The test is s/d < θ, where s is the square's side and d runs from the chosen star to the square's center of mass. A tie opens the square, and README.md gives its margin.
+- A square that holds the chosen star is always opened, even if it passes the test, as it can once θ is above 0.7.
+- Two stars at the very same place pull on each other with no force. Each is still counted.
+- Stage 3 ranks the chosen star's groups, by the length of the error that each adds to its force.
 - The outermost square is the smallest that holds all the stars, centered on them. If they're all at one place, its side is 1, or 1e-15 of the larger coordinate if that's more.
 - A star on a dividing line belongs to the east or the north of it. The walk goes depth first: northwest, northeast, southwest, southeast.
 - A square with one star isn't tested, and an empty one isn't a step.
 - Stars at one place, or too close for a 64-bit float to divide their square, share a last square. It's tested like any other, and if it's opened they count one by one.
 - From 1,000 up, s/d is rounded to the nearest value whose digits fit. The share of work saved is rounded down.
-- An error's share is "n/a" when the exact force is zero, or is under 1e-12 of the stars' own pulls that make it up. A sentence that says so then stands in place of the error's bars, even if there are no groups. The chart of work and the list of worst groups stay.
+- An error's share is "n/a" when the exact force is zero, or is under 1e-12 of the stars' own pulls that make it up. Where that's so of the net force, a sentence that says so stands in place of the error's bars, even if there are no groups. The chart of work and the list of worst groups stay.
 - Where "So far A of B in C pulls" is too long for the pane, it reads "So far A of B: C pulls".
 - Where there are no groups, stage 3 says so. It adds "Press + to raise θ" only if some higher θ gives the chosen star a group.
 - The program starts on star 1, with θ = 0.50.
 - Changing θ keeps the walk on the same square or star, or on the group that has taken it in. Choosing another star starts the walk again. In both cases a finished walk stays finished.
 - A click chooses the star in that cell that's nearest to its middle. A click on an empty cell chooses the nearest of all.
 - Generating other stars keeps the stage and θ. From a loaded file `g` goes to clumps, whatever `--shape` says. It comes back round to the file, and `r`, `]` and `[` do nothing while it's shown. `]` and `[` go from 2 to 100,000 stars, and `--stars` takes any count from 1 to 1,000,000. A file may have any number.
-- A comment's names start after its leading `#`s, and end at any later `#`. If several comments name the columns, each has to be an accepted header, and the first that isn't is the line at fault. A first line with no number is a header line, even one that's refused.
+- A comment can name a file's columns, as README.md says. Its names start after its leading `#`s, and end at any later `#`. If several comments name the columns, each has to be an accepted header, and the first that isn't is the line at fault. A first line with no number is a header line, even one that's refused.
 - A file is UTF-8, and its lines end with LF or CR LF. Each number in it is rounded to the nearest 64-bit float.
 - A file or an option that's refused ends the program with code 2, before the screen opens.

@@ -25,14 +25,14 @@ It needs a terminal of 80 by 24 or more, with a font that has braille. A larger 
 | `g` `r` `]` `[` | Generate another shape, another seed, more stars or fewer |
 | `?` `q` | Help, quit |
 
-A tie opens the square. So that rounding can't break one, an s/d that's short of θ by less than a billionth of θ counts as a tie. s/d is shown rounded down, except that one within a billionth of the next shown value reads as that value.
+A tie opens the square. So that rounding can't break one, an s/d that's short of θ by less than a billionth of θ counts as a tie. s/d is shown rounded down, except that one that's short of the next shown value by less than a billionth of it reads as that value.
 
 A force is m₁m₂/r², with G = 1 and no softening. An error is the length of the difference between two forces. It's given as a share of the group's own exact **pull**, and of the exact **net** force on the star. Errors point different ways, so their shares don't simply add. Work is the number of pulls that are worked out, against one for every other star. The tests of squares are counted separately.
 
 ## Files of stars
 Each line has `x y` or `x y mass`, between spaces or commas, and all lines have the same columns. The mass is 1 if it's left out. `#` starts a comment, and the first line may be the header `x y` or `x y mass`. Stars are numbered from 1, in the file's order.
 
-In a file with no header line, a comment line above the first star names the columns if it has just as many names as the stars have columns, and both x and y are among them, in any case. The file is then refused unless they're `x y`, `x y m` or `x y mass`, so `# x y z` and `# y x` are. Every other comment is ignored, and **a third column is otherwise always the mass**, even under `# x[kpc] y[kpc] z[kpc]`.
+In a file with no header line, a comment line above the first star names the columns if it has just as many names as the stars have columns, and both x and y are among them, in upper or lower case. The file is then refused unless they're `x y`, `x y m` or `x y mass`, so `# x y z` and `# y x` are. Every other comment is ignored, and **a third column is otherwise always the mass**, even under `# x[kpc] y[kpc] z[kpc]`.
 
 Any units will do, as long as each mass, and the size of each coordinate that isn't 0, is from 1e-50 to 1e50. With 100,000 stars the slowest key takes about a third of a second. If they're all in very close pairs, it takes up to 2 seconds and 2 GB. With a million, choosing a star takes a few seconds, and memory reaches 1.7 GB.
 
@@ -59,7 +59,8 @@ For any stars, any chosen star and any threshold:
 - The shape of the tree: that the outermost square is the smallest, that squares are halved until their stars part, which way a star on a line goes, and the counts for each level.
 - The shares of error and of work saved, and when a share is "n/a".
 - The screen. For three scatters, at every step, the panes' numbers, the charts' bars and each cell of the map are compared with that plain version. Ties and stars at one place have cases that are worked out by hand.
+- That an error has its bar unless the pane says why not, and that the advice to raise θ is shown just when it would bring a group.
 - That small examples on a line are decided and shown as exact fractions say, ties included.
 - That s/d reads as below θ just when the test passes, what each key and click does, and that no keys leave old results on the screen.
 - That the chosen star is always on the map, and that a pane cuts no number short. A count of over a million stars can be cut, and then ends in "…".
-- Reading files, generating stars, and that the program doesn't crash.
+- Reading files and the comments that name their columns, generating stars, and that the program doesn't crash.
