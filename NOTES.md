@@ -1,7 +1,7 @@
 # Notes
 
 ## Open questions about the spec
-None.
+- Should an error that equals the budget on paper count as over it, when rounding leaves it a hair above? The ticket says "larger before rounding for display", so for now it does: the budget has no margin for ties, as the test of s/d has. That can only make the advised θ lower.
 
 ## Rules that must always hold
 1. Every other star contributes exactly once, alone or within one group.
@@ -11,6 +11,9 @@ None.
 5. What's on the screen is for the star and the threshold that it names, never for earlier ones.
 6. A file's stars are all loaded as written, or the file is refused with the line at fault.
 7. A square surrounds its members, and its mass and center of mass are theirs.
+8. A star's error and pulls in the survey are just those that stage 3 shows for it at that θ.
+9. At the advised θ, and at every lower one, at least 99% of the surveyed stars that have a net force are within the budget.
+10. The survey's results are for the stars, θ and budget on the screen, and never come from an unfinished survey.
 
 ## Other rules
 - The test is s/d < θ, where s is the square's side and d runs from the chosen star to the square's center of mass. A tie opens the square, and README.md gives its margin.
@@ -25,10 +28,17 @@ None.
 - An error's share is "n/a" when the exact force is zero, or is under 1e-12 of the stars' own pulls that make it up. Where that's so of the net force, a sentence that says so stands in place of the error's bars, even if there are no groups. The chart of work and the list of worst groups stay.
 - Where "So far A of B in C pulls" is too long for the pane, it reads "So far A of B: C pulls".
 - Where there are no groups, stage 3 says so. It adds "Press + to raise θ" only if some higher θ gives the chosen star a group.
+- The survey only runs while stage 4 is open. Leaving pauses it, and coming back goes on from there. Other stars start it again.
+- A surveyed star has no net force at a θ just when stage 3 gives its error there as "n/a". A θ at which no star has one meets any budget.
+- In the survey's list, errors within a billionth of each other are equal, so that stars that mirror each other go by number.
+- The list keeps its place when the budget, the chosen star or the stage changes, and when `t` finds θ already at the advice.
+- The survey's chart runs from 0.001% to 100%, as stage 3's does. An error beyond either end is drawn at that end, and 0% has no bar.
+- The survey's map has a zoom of its own, which starts on the whole field each time the stage is opened. Like the others, it zooms in on the chosen star.
+- The top line gives the chosen star's work and error in every stage, even during a survey. Where it wouldn't fit, the third tab reads "3 θ".
 - The program starts on star 1, with θ = 0.50.
 - Changing θ keeps the walk on the same square or star, or on the group that has taken it in. Choosing another star starts the walk again. In both cases a finished walk stays finished.
 - A click chooses the star in that cell that's nearest to its middle. A click on an empty cell chooses the nearest of all.
-- Generating other stars keeps the stage and θ. From a loaded file `g` goes to clumps, whatever `--shape` says. It comes back round to the file, and `r`, `]` and `[` do nothing while it's shown. `]` and `[` go from 2 to 100,000 stars, and `--stars` takes any count from 1 to 1,000,000. A file may have any number.
+- Generating other stars keeps the stage, θ and the budget. From a loaded file `g` goes to clumps, whatever `--shape` says. It comes back round to the file, and `r`, `]` and `[` do nothing while it's shown. `]` and `[` go from 2 to 100,000 stars, and `--stars` takes any count from 1 to 1,000,000. A file may have any number.
 - A comment can name a file's columns, as README.md says. Its names start after its leading `#`s, and end at any later `#`. If several comments name the columns, each has to be an accepted header, and the first that isn't is the line at fault. A first line with no number is a header line, even one that's refused.
 - A file is UTF-8, and its lines end with LF or CR LF. Each number in it is rounded to the nearest 64-bit float.
 - A file or an option that's refused ends the program with code 2, before the screen opens.
