@@ -34,7 +34,7 @@ pub fn Tally.share(self, error: Vector) -> F64? {
   if force <= canceled * @gross { none } else { error.length() / force }
 }
 
-fn Tally.plus(self, other: Tally) -> Tally {
+pub fn Tally.plus(self, other: Tally) -> Tally {
   Tally {
     used: @used.plus(other.used),
     exact: @exact.plus(other.exact),
@@ -102,7 +102,7 @@ pub spec fn is_sum_of(tally: Tally, steps: [Step], star: Star, stars: [Star]) ->
     and identical(tally.error.y, steps.sum(step => error_in(step, star, stars).y))
 }
 
-fn tally_of(step: Step, star: Star, stars: [Star]) -> Tally {
+pub fn tally_of(step: Step, star: Star, stars: [Star]) -> Tally {
   claim is_tally_of(result, step, star, stars)
 
   match step.decision {

@@ -2,6 +2,7 @@
 // other.
 import ./gravity { StarId }
 import ./ledger { Ledger, Tally }
+import ./sweep { total_at, totals }
 import ./tree { Tree }
 import ./walk { Threshold, Walk }
 
@@ -18,27 +19,12 @@ pub type Study {
     identical(total, total_at(@ledger.walk.tree, @ledger.walk.chosen, Threshold { twentieths }))
   }
 
-fn total_at(tree: Frozen<Tree>, chosen: StarId, threshold: Threshold) -> Tally {
-  claim is_total_of(result, Walk.new(tree, chosen, threshold))
-  claim result.stars == tree.stars.size - 1
-
-  ledger.total_of(Walk.new(tree, chosen, threshold))
-}
-
-spec fn is_total_of(total: Tally, walk: Walk) -> Bool {
-  ledger.is_sum_of(total, walk.steps, walk.tree.stars[walk.chosen], walk.tree.stars)
-}
-
 pub fn Study.new(take tree: Frozen<Tree>, chosen: StarId, threshold: Threshold) -> Study {
   require chosen < tree.stars.size
   claim result.ledger.walk.chosen == chosen and result.ledger.walk.threshold == threshold
   claim identical(result.ledger.walk.tree, tree)
 
-  var sweep = List<Tally>()
-  for twentieths in 0..walk.max_twentieths + 1 {
-    sweep.push(total_at(tree, chosen, Threshold { twentieths }))
-  }
-
+  sweep = totals(tree, chosen)
   Study { ledger: Frozen.of(Ledger.new(Walk.new(tree, chosen, threshold))), sweep }
 }
 

@@ -183,7 +183,7 @@ fn visit(
   }
 }
 
-fn decide(node: Node, star: Star, chosen: StarId, threshold: Threshold) -> Decision {
+pub fn decide(node: Node, star: Star, chosen: StarId, threshold: Threshold) -> Decision {
   distance = star.position().distance_to(node.combined.position)
   opening = OpeningTest { side: node.square.side(), distance, threshold }
   if node.members.has(chosen) { return :open_own(opening) }
