@@ -23,9 +23,11 @@ const canceled = 1e-12
 // Returns how many forces the method works out. The direct sum takes one for each of `stars`.
 pub fn Tally.pulls(self) -> Size { @groups + @singles }
 
+pub fn Tally.saved(self) -> F64 { share_saved(@pulls(), @stars) }
+
 // Returns the share of the direct sum's pulls that the method avoids.
-pub fn Tally.saved(self) -> F64 {
-  if @stars == 0 { 0.0 } else { F64(@stars - @pulls()) / F64(@stars) }
+pub fn share_saved(pulls: Size, direct_pulls: Size) -> F64 {
+  if direct_pulls == 0 { 0.0 } else { F64(direct_pulls - pulls) / F64(direct_pulls) }
 }
 
 // Returns the length of `error` as a share of the exact force, or none if there's no such force.
