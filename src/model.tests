@@ -146,3 +146,25 @@ pub fn Sum.share(self, error: Vector) -> F64 { size_of(error) / size_of(@exact) 
 pub fn worst(visits: [Visit]) -> List<Visit> {
   visits.filter(visit => visit.kind is :group).sorted_by(visit => -size_of(visit.error()))
 }
+
+// A surveyed star. The model is only for stars that have a net force.
+pub data Surveyed { star: StarId, error: F64, pulls: Int }
+
+// Returns all of the stars, which have to be 1,000 or fewer, with the largest error first.
+pub fn survey(stars: [Star], twentieths: Int) -> List<Surveyed> {
+  everyone = List.filled_by(stars.size, star => {
+    total = sum(visits(stars, star, twentieths))
+    Surveyed { star, error: total.share(total.error), pulls: total.groups + total.singles }
+  })
+
+  everyone.sorted_by(each => (-each.error, each.star))
+}
+
+// Returns the smallest error that at least p in 100 of the errors don't exceed.
+pub fn percentile(surveyed: [Surveyed], p: Int) -> F64 {
+  enough = surveyed.last_where(each => {
+    100 * surveyed.count(other => other.error <= each.error) >= p * surveyed.size
+  })
+
+  enough?.error else panic("the largest error always is")
+}

@@ -14,3 +14,10 @@ pub fn from_grid(grid: GridStars) -> Stars {
 pub fn at(places: [(Coordinate, Coordinate)]) -> Stars {
   places.map(((x, y)) => Star { x, y, mass: 1.0 })
 }
+
+// Star i is at x = i² mod 1009, y = i³ mod 1013.
+pub fn powers(count: Size) -> Stars {
+  List.filled_by(count, id => {
+    Star { x: F64((id + 1).pow(2) % 1009), y: F64((id + 1).pow(3) % 1013), mass: 1.0 }
+  })
+}
