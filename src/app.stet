@@ -1,17 +1,20 @@
 // What the student is looking at, and what she can do to it. This knows nothing about the screen.
 import ./camera { Camera }
+import ./findings { Findings }
 import ./gravity { StarId }
 import ./ledger { Ledger }
 import ./picking { Direction }
 import ./source { Change, Source }
 import ./study { Study }
+import ./survey { Survey }
 import ./tree { Level, Tree }
 import ./walk { Threshold, Walk }
 
-pub table Stage | title: Str {
-  dividing      | "Tree"
-  walking       | "Walk"
-  comparing     | "Threshold"
+pub table Stage | title: Str  | short_title: Str {
+  dividing      | "Tree"      | "Tree"
+  walking       | "Walk"      | "Walk"
+  comparing     | "Threshold" | "θ"
+  surveying     | "Survey"    | "Survey"
 }
 
 pub type Dialog = closed | help | star_number(Text)
@@ -22,6 +25,7 @@ pub type App {
   pub readonly source: Source,
   pub readonly levels: List<Level>,
   pub readonly study: Study,
+  pub readonly survey: Survey,
   pub readonly stage: Stage = :dividing,
   // Each stage keeps its own position.
   pub readonly level: Size = 0,
@@ -36,9 +40,17 @@ pub type App {
   claim identical(@study.ledger.walk.tree.stars, @source.stars())
   claim identical(@levels, @study.ledger.walk.tree.levels())
 
+  // Nor is the survey.
+  claim identical(@survey.tree, @study.ledger.walk.tree)
+
 pub fn App.new(take source: Source, threshold: Threshold = first_threshold) -> App {
   tree = Frozen.of(Tree.new(source.stars()))
-  App { source, levels: tree.levels(), study: Study.new(tree, 0, threshold) }
+  App {
+    source,
+    levels: tree.levels(),
+    study: Study.new(tree, 0, threshold),
+    survey: Survey.new(tree),
+  }
 }
 
 // Starts again with other stars, at the same stage and threshold.
@@ -60,6 +72,7 @@ fn App.position(self) -> Size {
     :dividing => @level
     :walking => @step
     :comparing => @rank
+    :surveying => 0
   }
 }
 
@@ -68,6 +81,7 @@ fn App.last_position(self) -> Size {
     :dividing => @levels.size - 1
     :walking => @walk().steps.size - 1
     :comparing => max(@ledger().worst.size - 1, 0)
+    :surveying => 0
   }
 }
 
@@ -79,6 +93,7 @@ pub fn App.go_to(edit self, wanted: Int) {
     :dividing => @level = position
     :walking => @step = position
     :comparing => @rank = position
+    :surveying => {}
   }
 }
 
@@ -139,6 +154,25 @@ pub fn App.walk_to_ranked_step(edit self) {
   @open(:walking)
 }
 
+// A star's totals take a visit to each square and each star. This many take a core about 50 ms.
+const visits_per_batch = 500_000
+
+// A batch has at least this many stars, so that several cores can share it.
+const min_batch = 4
+
+// The survey waits while another stage is open, so that it never slows that one down.
+pub fn App.is_surveying(self) -> Bool { @stage is :surveying and not @survey.is_whole() }
+
+pub fn App.survey_one_batch(edit self) {
+  visits = @levels.sum(level => level.squares) + @tree().stars.size
+  @survey.advance(max(visits_per_batch / visits, min_batch))
+}
+
+// Returns what the survey found at the current threshold, once it's whole.
+pub fn App.findings(self) -> read Findings? {
+  (try @survey.results).value[@walk().threshold.twentieths]
+}
+
 // How many levels of squares the map can show at once.
 const levels_in_view = 3
 
@@ -160,6 +194,7 @@ pub fn App.camera(self) -> Camera {
     } else {
       Camera.on(target, field, 0)
     }
+    :surveying => Camera.on(target, field, 0)
   }
 }
 

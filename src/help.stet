@@ -5,7 +5,7 @@ import ./app { App }
 import ./widgets { muted }
 
 const keys: List<(Text, Text)> = [
-  ("1 2 3", "the tree, the walk, the thresholds"),
+  ("1 2 3 4", "the tree, the walk, the thresholds, the survey"),
   ("Space → ↓", "next step"),
   ("← ↑", "step back"),
   ("Home End", "first step, last step"),

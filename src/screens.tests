@@ -36,6 +36,26 @@ fn Screen.frame_after(edit self, keys: Str) -> Frame {
 // Returns the text on the screen after these keys are typed.
 pub fn Screen.press(edit self, keys: Str) -> Text { @frame_after(keys).text() }
 
+// Lets time pass for one batch of the survey.
+pub fn Screen.tick(edit self) -> Text {
+  @session.advance(1ms)
+  @press("")
+}
+
+// Types the keys, and returns the text on the screen once any survey that's running is whole.
+pub fn Screen.press_and_wait(edit self, keys: Str) -> Text {
+  var text = @press(keys)
+  while @app.is_surveying() { text = @tick() }
+  text
+}
+
+// Returns a file's stars in stage 4, once they're surveyed.
+pub fn surveyed(text: Str) -> Screen {
+  var screen = loaded(text)
+  _ = screen.press_and_wait("4")
+  screen
+}
+
 pub data Cell { glyph: Char, style: Style }
 
 pub data Row { cells: List<Cell> }

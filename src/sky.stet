@@ -40,6 +40,7 @@ fn draw(app: App, projection: Projection) -> Plot {
     :dividing => draw_levels(edit plot, app)
     :walking => draw_walk(edit plot, app)
     :comparing => draw_worst(edit plot, app)
+    :surveying => draw_survey(edit plot, app)
   }
 
   plot.mark(app.walk().star().position(), '@', chosen_color)
@@ -58,6 +59,7 @@ fn legend(stage: Stage) {
     :dividing => [("⠪ sharing", waiting_color), ("⠪ settled", alone_color)]
     :walking => [("⠪ to do", waiting_color), ("⠪ alone", alone_color), ("⠪ grouped", group_color)]
     :comparing => [("⠪ alone", alone_color), ("⠪ grouped", group_color), ("1-5 worst", worst_color)]
+    :surveying => []
   }
 
   ui.canvas(height: :fixed(1), (edit frame) => {
@@ -99,6 +101,10 @@ fn draw_worst(edit plot: Plot, app: App) {
     plot.shade(steps[at].node.square, worst_shade)
     plot.mark(steps[at].node.combined.position, Char('1' + u8(rank)), worst_color)
   }
+}
+
+fn draw_survey(edit plot: Plot, app: App) {
+  for star in app.tree().stars { plot.dot(star.position(), waiting_color) }
 }
 
 fn draw_step(edit plot: Plot, app: App, step: Step) {

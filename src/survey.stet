@@ -1,6 +1,6 @@
 // The totals of many stars at every threshold. They're worked out a batch at a time, so that keys
 // can be read in between.
-import parallel
+import cores
 import ./findings { Findings, Reading }
 import ./gravity { StarId }
 import ./ledger { Tally }
@@ -37,10 +37,10 @@ fn star_at(position: Size, count: Size) -> StarId {
 pub fn Survey.advance(edit self, batch: Size) {
   if @is_whole() { return }
   (tree, done) = (@tree, @done())
-  more = parallel.filled_by(min(batch, @size() - done), at => {
-    sweep.totals(tree, star_at(done + at, tree.stars.size))
-  })
+  next = List.filled_by(min(batch, @size() - done), at => star_at(done + at, tree.stars.size))
 
+  // A loop from std/parallel would keep to one core, since term_ui isolates each event.
+  more = cores.map(next, star => sweep.totals(tree, star))
   for totals in take more { @sweeps.push(Frozen.of(totals)) }
   if @is_whole() {
     @results = Frozen.of(List.filled_by(walk.max_twentieths + 1, twentieths => {

@@ -7,12 +7,16 @@ import ./ledger { Tally }
 import ./numbers
 import ./picking
 import ./sky
+import ./survey_pane
 import ./threshold_pane
 import ./tree_pane
 import ./walk_pane
 import ./widgets
 
 const play_interval = 600ms
+
+// This is only a gap between batches, in which keys are read.
+const survey_interval = 1ms
 
 // This runs again after every key or timer, so it changes the state only inside handlers.
 pub fn show(edit app: App) {
@@ -23,12 +27,14 @@ pub fn show(edit app: App) {
       :dividing => tree_pane.show(edit app)
       :walking => walk_pane.show(edit app)
       :comparing => threshold_pane.show(edit app)
+      :surveying => survey_pane.show(edit app)
     })
   })
 
   help.hints(app)
   handle_keys(edit app)
   if app.is_playing and ui.every("play", play_interval) { app.play_one_step() }
+  if app.is_surveying() and ui.every("survey", survey_interval) { app.survey_one_batch() }
   match app.dialog {
     :closed => {}
     :help => help.dialog(edit app)
@@ -86,15 +92,23 @@ fn star_dialog(edit app: App, typed: Str) {
 fn key_of(stage: Stage) -> Char { Char('1' + u8(Int(stage))) }
 
 fn header(app: App) {
-  tabs = Stage.all.map(stage => Run {
-    text: " {key_of(stage)} {stage.title} ",
-    style: Style { reverse: stage == app.stage, bold: stage == app.stage },
-  })
-
-  ui.row(() => {
-    ui.styled_text(tabs, wraps: false)
+  status = "#{app.walk().chosen + 1}  θ = {app.walk().threshold}  {outcome(app.ledger().total)}"
+  ui.with_size(height: :fixed(1), (columns, _) => ui.row(() => {
+    whole = tabs(app.stage, stage => stage.title)
+    has_room = whole.sum(tab => tab.text.char_count()) + status.char_count() <= columns
+    ui.styled_text(
+      if has_room { whole } else { tabs(app.stage, stage => stage.short_title) },
+      wraps: false,
+    )
     ui.spacer()
-    ui.label("#{app.walk().chosen + 1}  θ = {app.walk().threshold}  {outcome(app.ledger().total)}")
+    ui.label(status)
+  }))
+}
+
+fn tabs(current: Stage, title_of: fn(Stage) -> Text) -> List<Run> {
+  Stage.all.map(stage => Run {
+    text: " {key_of(stage)} {title_of(stage)} ",
+    style: Style { reverse: stage == current, bold: stage == current },
   })
 }
 

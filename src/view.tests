@@ -155,11 +155,20 @@ test "the arrows and Home step as Space does, in each stage" {
 }
 
 test "going to a stage marks its tab, and pauses" {
-  (key, tab) = each(("1", "1 Tree"), ("2", "2 Walk"), ("3", "3 Threshold"))
+  (key, tab) = each(("1", "1 Tree"), ("2", "2 Walk"), ("3", "3 Threshold"), ("4", "4 Survey"))
   var screen = generated(clumps)
   header = screen.look("p{key}").header
   expect screens.Row { cells: header.cells.filter(cell => cell.style.reverse) }.words() == tab
   expect not screen.app.is_playing
+}
+
+test "the third tab is shortened where the top line would be cut, and not on a wider screen" {
+  var screen = showing(samples.at([(0.0, 0.0), (1.0, 0.0), (1e4, 0.0), (10_001.0, 0.0)]))
+  _ = screen.press("")
+  screen.session.resize((each(72, 80, 100), 24))
+  header = screen.look("").header
+  third = if header.cells.size < 80 { "θ" } else { "Threshold" }
+  expect header.words() == "1 Tree 2 Walk 3 {third} 4 Survey #1 θ = 0.50 saved 33.3% error <0.001%"
 }
 
 test "] and [ change the number of stars" {
