@@ -1,6 +1,6 @@
 // What the student is looking at, and what she can do to it. This knows nothing about the screen.
 import ./camera { Camera }
-import ./findings { Findings }
+import ./findings { Budget, Findings }
 import ./gravity { StarId }
 import ./ledger { Ledger }
 import ./picking { Direction }
@@ -26,6 +26,7 @@ pub type App {
   pub readonly levels: List<Level>,
   pub readonly study: Study,
   pub readonly survey: Survey,
+  pub readonly budget: Budget = :usual,
   pub readonly stage: Stage = :dividing,
   // Each stage keeps its own position.
   pub readonly level: Size = 0,
@@ -53,10 +54,10 @@ pub fn App.new(take source: Source, threshold: Threshold = first_threshold) -> A
   }
 }
 
-// Starts again with other stars, at the same stage and threshold.
+// Starts again with other stars, at the same stage, threshold and budget.
 pub fn App.change_stars(edit self, change: Change) {
   source = @source.after(change) else return
-  self = App { ..App.new(source, @walk().threshold), stage: @stage }
+  self = App { ..App.new(source, @walk().threshold), stage: @stage, budget: @budget }
 }
 
 pub fn App.ledger(self) -> read Ledger { @study.ledger.value }
@@ -112,15 +113,19 @@ pub fn App.play_one_step(edit self) {
   @is_playing = @position() < @last_position()
 }
 
-// Moves the threshold by some twentieths, unless that's out of its range. The walk stays on the
-// same square, so that its decision can be seen to change, or stays finished if it was.
+// Moves the threshold by some twentieths, unless that's out of its range.
 pub fn App.shift_threshold(edit self, change: i8) {
   twentieths = @walk().threshold.twentieths + change
-  if not 0 <= twentieths <= walk.max_twentieths { return }
+  if 0 <= twentieths <= walk.max_twentieths { @set_threshold(Threshold { twentieths }) }
+}
 
+// The walk stays on the same square, so that its decision can be seen to change, or stays finished
+// if it was.
+fn App.set_threshold(edit self, threshold: Threshold) {
+  if threshold == @walk().threshold { return }
   was_finished = @has_finished_walk()
   current = @walk().steps[@step]
-  @study.set_threshold(Threshold { twentieths })
+  @study.set_threshold(threshold)
   @step = if was_finished { @walk().steps.size - 1 } else { @walk().counterpart_of(current) }
   @rank = 0
 }
@@ -171,6 +176,21 @@ pub fn App.survey_one_batch(edit self) {
 // Returns what the survey found at the current threshold, once it's whole.
 pub fn App.findings(self) -> read Findings? {
   (try @survey.results).value[@walk().threshold.twentieths]
+}
+
+pub fn App.next_budget(edit self) { @budget = @budget.next() }
+
+// Returns the advised threshold and the share of work that it saves. There's none until the survey
+// is whole, or if no star has a net force.
+pub fn App.advice(self) -> (Threshold, F64)? {
+  by_threshold = (try @survey.results).value
+  if by_threshold[@walk().threshold.twentieths].list.is_empty() { return none }
+  advised = findings.advise(by_threshold, @budget)
+  (advised, by_threshold[advised.twentieths].saved())
+}
+
+pub fn App.take_advice(edit self) {
+  if @advice() is some((advised, _)) { @set_threshold(advised) }
 }
 
 // How many levels of squares the map can show at once.

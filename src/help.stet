@@ -12,6 +12,7 @@ const keys: List<(Text, Text)> = [
   ("p", "play or pause"),
   ("+ -", "raise or lower the threshold θ"),
   ("Enter", "go from one of the worst groups to its step"),
+  ("b t", "survey: change the budget, take the advised θ"),
   ("w a s d", "choose a star above, left, below or right"),
   ("n # click", "choose the next star, a numbered one, or any"),
   ("z x c", "zoom in, zoom out, follow the steps again"),
@@ -30,15 +31,14 @@ pub fn hints(app: App) {
     ("p", if app.is_playing { "pause" } else { "play" })
   }
 
-  pairs = [
-    ("?", "help"),
-    ("space", "step"),
-    own,
-    ("+ -", "θ"),
-    ("wasd", "star"),
-    ("g", "generate"),
-    ("q", "quit"),
-  ]
+  others: List<(Str, Str)> = if app.stage is :surveying {
+    [("b", "budget"), ("t", "take advice")]
+  } else {
+    [("wasd", "star"), ("g", "generate")]
+  }
+
+  pairs: List<(Str, Str)> =
+    [("?", "help"), ("space", "step"), own, ("+ -", "θ")] + others + [("q", "quit")]
   runs = pairs.flat_map(((key, action)) => [
     Run { text: key },
     Run { text: " {action}  ", style: muted },

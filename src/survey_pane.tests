@@ -9,17 +9,33 @@ fn Screen.lines_after(edit self, keys: Str) -> List<Text> {
   @look("").pane.map(row => row.words())
 }
 
+// Returns the advised θ for 1%, 0.1% and 10%.
+fn Screen.advice_for_each_budget(edit self) -> List<Text> {
+  var advised = List<Text>()
+  for budget in ["1%", "0.1%", "10%"] {
+    text = @press("")
+    expect text.contains("over the budget of {budget}")
+    (_, some(rest)) = text.cut_text("Advice: θ = ") else panic("there's no advice")
+    advised.push(rest.first_bytes(4))
+    _ = @press("b")
+  }
+
+  advised
+}
+
 const case_3 = "2 0 1\n4 0 2\n6 0 1"
 const case_4 = "2 3\n9 5\n8 6\n4 7\n2 4"
 
 test "the opening scatter's work and errors" {
   lines = generated(clumps).lines_after("4")
-  expect lines[..5] == [
+  expect lines[..7] == [
     "Survey of 200 stars",
     "Work: 8,382 pulls, not 39,800",
     "That saves 78.9%",
     "Error: median 0.40%, worst 6.09%",
     "99th percentile: 4.16%",
+    "45 stars are over the budget of 1%",
+    "Advice: θ = 0.25, which saves 67.1%",
   ]
   expect not lines.any(line => line.contains("no net force"))
 }
@@ -39,18 +55,53 @@ test "the 99th percentile can fall as θ grows" {
   }
 }
 
-test "with no net force at all, the errors are n/a" {
+test "with no net force at all, the errors are n/a, and there's no advice to take" {
   (stars, count) = each(("0 0", "1 star has"), ("3 3\n3 3", "2 stars have"))
-  lines = surveyed(stars).lines_after("")
+  var screen = surveyed(stars)
+  lines = screen.lines_after("")
   expect lines.has("Error: median n/a, worst n/a") and lines.has("99th percentile: n/a")
-  expect lines.has("{count} no net force")
+  expect lines.has("{count} no net force") and lines.has("So there's no chart or advice.")
+  expect not lines.any(line => line.contains("Advice"))
+  before = screen.press("")
+  expect screen.press("t") == before
 }
 
 test "2,500 stars are sampled" {
   set_time_limit(120s)
-  lines = screens.showing(samples.powers(2500)).lines_after("4")
+  var screen = screens.showing(samples.powers(2500))
+  lines = screen.lines_after("4")
   expect lines[..2] == ["A sample of 1,000 of 2,500 stars", "Work: 110,873 pulls, not 2,499,000"]
   expect lines.has("Error: median 0.94%, worst 29.9%") and lines.has("99th percentile: 13.4%")
+  expect lines.has("480 stars are over the budget of 1%")
+  expect screen.advice_for_each_budget() == ["0.15", "0.05", "0.45"]
+}
+
+test "t takes the advice, and b goes round the budgets without changing θ" {
+  var screen = generated(clumps)
+  _ = screen.press_and_wait("4")
+  lines = screen.lines_after("t")
+  expect lines.has("Work: 13,086 pulls, not 39,800") and lines.has("99th percentile: 0.64%")
+  expect lines.has("2 stars are over the budget of 1%")
+  taken = screen.press("")
+  expect taken.contains("#1  θ = 0.25")
+  expect screen.advice_for_each_budget() == ["0.25", "0.10", "0.65"]
+  expect screen.press("") == taken
+}
+
+test "b and t do nothing in the other stages" {
+  var screen = generated(clumps)
+  in_survey = screen.press_and_wait("4")
+  elsewhere = screen.press(each("1", "2", "3"))
+  expect screen.press("bt") == elsewhere and screen.press("4") == in_survey
+}
+
+test "the advice is the highest θ that meets the budget along with every lower one" {
+  (stars, advised) =
+    each((case_3, "0.75 0.75 0.75"), (case_4, "0.35 0.35 2.00"), ("0 0\n1 0", "2.00 2.00 2.00"))
+
+  var screen = surveyed(stars)
+  _ = screen.press(each("", "++++++", "+".repeat(30)))
+  expect screen.advice_for_each_budget().join(" ") == advised
 }
 
 // These take several batches.
@@ -65,6 +116,7 @@ test "the survey only runs in its own stage, and shows just its count until it's
   expect 0 < done < 1000 and text.contains("Surveying: {done} of 1,000 done")
   expect not text.contains("Work") and not text.contains("median")
 
+  expect screen.press("t") == text
   expect screen.press("+2").contains("θ = 0.55") and screen.tick().contains("Step 1 of")
   expect screen.press("4").contains("Surveying: {done} of 1,000 done")
   expect screen.press_and_wait("") == generated(crowd).press_and_wait("+4")
@@ -76,4 +128,14 @@ test "a whole survey is kept for another θ, star or stage, but not for other st
   expect screen.press(each("+", "n", "#7\r", "14", "2-n4")).contains("median")
   change = each("r", "g", "]", "[")
   expect screen.press(change).contains("Surveying: 0 of")
+}
+
+test "other stars in the middle of a survey get their own, with the same budget" {
+  set_time_limit(120s)
+  var screen = generated(Recipe { ..clumps, count: 5000 })
+  expect screen.press("4b").contains("The budget is 0.1%")
+  expect screen.tick().contains("Surveying") and screen.app.survey.done() > 0
+  text = screen.press_and_wait("r")
+  expect text.contains("over the budget of 0.1%")
+  expect text == generated(Recipe { ..clumps, count: 5000, seed: 2 }).press_and_wait("4b")
 }

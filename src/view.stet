@@ -54,6 +54,11 @@ fn handle_keys(edit app: App) {
   if ui.is_pressed(:char('+')) or ui.is_pressed(:char('=')) { app.shift_threshold(1) }
   if ui.is_pressed(:char('-')) { app.shift_threshold(-1) }
   if app.stage is :comparing and ui.is_pressed(:enter) { app.walk_to_ranked_step() }
+  if app.stage is :surveying {
+    if ui.is_pressed(:char('b')) { app.next_budget() }
+    if ui.is_pressed(:char('t')) { app.take_advice() }
+  }
+
   if ui.is_pressed(:char('w')) { app.choose_neighbor(:north) }
   if ui.is_pressed(:char('a')) { app.choose_neighbor(:west) }
   if ui.is_pressed(:char('s')) { app.choose_neighbor(:south) }
