@@ -4,10 +4,11 @@ import extra/tui { Color, Style }
 import ./widgets { muted }
 
 const eighths = " ▁▂▃▄▅▆▇█".char_list()
+pub const hatching = '▒'
 const axis_labels = "0        0.5       1.0       1.5    θ 2.0"
 
-// `height` runs from 0 to 1.
-pub data Bar { height: F64, color: Color }
+// `height` runs from 0 to 1. Hatching still shows in the current bar, which loses its own color.
+pub data Bar { height: F64, color: Color, is_hatched: Bool = false }
 
 // A chart of errors runs from 0.001% to 100%.
 pub fn error_height(share: F64) -> F64 {
@@ -25,7 +26,8 @@ pub fn show(bars: [Bar], current: Size, rows: Size) {
 
       filled = (bar.height * F64(8 * rows)).ceil().to_int_clamped(0, 8 * rows)
       for above in 0..rows {
-        glyph = eighths[(filled - 8 * above).clamp(0, 8)]
+        part = (filled - 8 * above).clamp(0, 8)
+        glyph = if bar.is_hatched and part == 8 { hatching } else { eighths[part] }
         frame.put(column, rows - 1 - above, "{glyph}", style)
       }
     }

@@ -69,6 +69,22 @@ pub fn Row.words(self) -> Text {
 
 pub fn Row.is_selected(self) -> Bool { @cells[0].style.reverse }
 
+// Returns each bar's height in eighths of a row. A bar has to stand on the bottom row, with no gap.
+pub fn bar_heights(rows: [Row]) -> List<Int> {
+  blocks = " ▁▂▃▄▅▆▇█".char_list()
+  List.filled_by(41, column => {
+    glyphs = rows.map(row => row.cells[column].glyph)
+    parts = glyphs.map(glyph => if glyph == '▒' {
+      8
+    } else {
+      blocks.find(glyph) else panic("it isn't a bar")
+    })
+
+    for upper in 0..parts.size - 1 { expect parts[upper] == 0 or parts[upper + 1] == 8 }
+    parts.sum()
+  })
+}
+
 // `map` is without its border and its legend.
 pub data Parts { header: Row, map: List<Row>, legend: Row, pane: List<Row> }
 

@@ -1,11 +1,16 @@
 // Beside the map while the stars are surveyed: how far that has come, and then what it found.
 import extra/term_ui as ui
-import extra/tui { Style }
+import extra/tui { Color, Run, Style }
 import ./app { App }
+import ./chart { Bar, error_height }
 import ./findings { Budget, Findings }
 import ./numbers { percent, saving }
 import ./survey { Survey }
-import ./widgets { heading }
+import ./widgets { heading, muted }
+
+// Each row is a power of ten.
+const chart_rows = 5
+const over_color: Color = :red
 
 pub fn show(edit app: App) {
   heading(title(app.survey))
@@ -13,6 +18,9 @@ pub fn show(edit app: App) {
   figures(found, app.budget)
   (advised, saved) = app.advice() else return ui.text("So there's no chart or advice.")
   ui.text("Advice: θ = {advised}, which saves {saving(saved)}", style: Style { bold: true })
+  if app.survey.results is some(results) {
+    percentile_chart(results.value, app.walk().threshold.twentieths, app.budget)
+  }
 }
 
 fn title(survey: Survey) -> Text {
@@ -38,4 +46,21 @@ fn figures(found: Findings, budget: Budget) {
   if found.without_force > 0 {
     ui.text("{found.without_force.with_noun("star has", "stars have")} no net force")
   }
+}
+
+fn percentile_chart(by_threshold: [Findings], current: Size, budget: Budget) {
+  heading("99th percentile for each θ")
+  key = Run { text: "{chart.hatching} over budget", style: Style { color: over_color } }
+  ui.styled_text([Run { text: "Log scale, 0.001% to 100%   ", style: muted }, key], wraps: false)
+  bars = by_threshold.map(found => {
+    is_over = not found.meets(budget)
+    Bar {
+      height: if found.percentile(99) is some(error) { error_height(error) } else { 0.0 },
+      color: if is_over { over_color } else { :green },
+      is_hatched: is_over,
+    }
+  })
+
+  chart.show(bars, current, chart_rows)
+  chart.axis(current)
 }

@@ -1,7 +1,8 @@
 // Stage 4, as it's read off the screen. The cases with figures are the owner's.
+import ./model
 import ./samples
 import ./scatter { Recipe }
-import ./screens { Screen, clumps, generated, surveyed }
+import ./screens { Screen, bar_heights, cases, clumps, generated, surveyed }
 
 // Returns the pane's lines after these keys, and any wait that they bring.
 fn Screen.lines_after(edit self, keys: Str) -> List<Text> {
@@ -61,7 +62,7 @@ test "with no net force at all, the errors are n/a, and there's no advice to tak
   lines = screen.lines_after("")
   expect lines.has("Error: median n/a, worst n/a") and lines.has("99th percentile: n/a")
   expect lines.has("{count} no net force") and lines.has("So there's no chart or advice.")
-  expect not lines.any(line => line.contains("Advice"))
+  expect not lines.any(line => line.contains("Advice") or line.contains("scale"))
   before = screen.press("")
   expect screen.press("t") == before
 }
@@ -102,6 +103,36 @@ test "the advice is the highest θ that meets the budget along with every lower 
   var screen = surveyed(stars)
   _ = screen.press(each("", "++++++", "+".repeat(30)))
   expect screen.advice_for_each_budget().join(" ") == advised
+}
+
+test "each θ's bar stands as high as its 99th percentile, and is hatched if that's over the budget" {
+  set_time_limit(120s)
+  case = each(cases)
+  errors =
+    List.filled_by(41, twentieths => model.percentile(model.survey(case.stars(), twentieths), 99))
+
+  // A bar has an eighth for each of these marks that the error is above.
+  marks = List.filled_by(40, mark => if mark == 0 { 0.0 } else { 1e-5 * 1e5.pow(F64(mark) / 40.0) })
+  var screen = case.screen()
+  _ = screen.press_and_wait("4")
+  for (keys, budget) in [("", 0.01), ("b", 0.001), ("b", 0.1)] {
+    pane = screen.look(keys).pane
+    expect pane[8].words() == "Log scale, 0.001% to 100% ▒ over budget"
+    expect bar_heights(pane[9..14]) == errors.map(error => marks.count(mark => error > mark))
+    for twentieths, cell in pane[13].cells {
+      is_over = errors[twentieths] > budget
+      color: Color = if twentieths == case.twentieths {
+        :yellow
+      } else if is_over {
+        :red
+      } else {
+        :green
+      }
+
+      expect (cell.glyph == '▒', cell.style.color) == (is_over, color)
+      expect pane[14].cells[twentieths].style.reverse == (twentieths == case.twentieths)
+    }
+  }
 }
 
 // These take several batches.

@@ -3,18 +3,8 @@ import ./gravity { Star, Stars }
 import ./model { size_of }
 import ./samples
 import ./scatter { Recipe }
-import ./screens { Case, Row, cases }
+import ./screens { Case, Row, bar_heights, cases }
 import ./walk
-
-// Returns each bar's height in eighths of a row. A bar has to stand on the bottom row, with no gap.
-fn bar_heights(rows: [Row]) -> List<Int> {
-  blocks = " ▁▂▃▄▅▆▇█".char_list()
-  List.filled_by(41, column => {
-    parts = rows.map(row => blocks.find(row.cells[column].glyph) else panic("it isn't a bar"))
-    for upper in 0..parts.size - 1 { expect parts[upper] == 0 or parts[upper + 1] == 8 }
-    parts.sum()
-  })
-}
 
 fn sums_by_threshold(case: Case) -> List<model.Sum> {
   List.filled_by(41, twentieths => model.sum(Case { ..case, twentieths }.visits()))
