@@ -1,6 +1,6 @@
 // What the student is looking at, and what she can do to it. This knows nothing about the screen.
 import ./camera { Camera }
-import ./findings { Budget, Findings }
+import ./findings { Budget, Findings, Listing }
 import ./gravity { StarId }
 import ./ledger { Ledger }
 import ./picking { Direction }
@@ -32,6 +32,7 @@ pub type App {
   pub readonly level: Size = 0,
   pub readonly step: Size = 0,
   pub readonly rank: Size = 0,
+  pub readonly survey_row: Size = 0,
   // This is none while the map follows the steps by itself.
   pub readonly fixed_zoom: Size? = none,
   pub readonly is_playing: Bool = false,
@@ -73,7 +74,7 @@ fn App.position(self) -> Size {
     :dividing => @level
     :walking => @step
     :comparing => @rank
-    :surveying => 0
+    :surveying => @survey_row
   }
 }
 
@@ -82,7 +83,7 @@ fn App.last_position(self) -> Size {
     :dividing => @levels.size - 1
     :walking => @walk().steps.size - 1
     :comparing => max(@ledger().worst.size - 1, 0)
-    :surveying => 0
+    :surveying => if @findings() is some(found) { max(found.list.size - 1, 0) } else { 0 }
   }
 }
 
@@ -94,7 +95,7 @@ pub fn App.go_to(edit self, wanted: Int) {
     :dividing => @level = position
     :walking => @step = position
     :comparing => @rank = position
-    :surveying => {}
+    :surveying => @survey_row = position
   }
 }
 
@@ -127,7 +128,7 @@ fn App.set_threshold(edit self, threshold: Threshold) {
   current = @walk().steps[@step]
   @study.set_threshold(threshold)
   @step = if was_finished { @walk().steps.size - 1 } else { @walk().counterpart_of(current) }
-  @rank = 0
+  (@rank, @survey_row) = (0, 0)
 }
 
 // The walk starts again, unless it was finished.
@@ -176,6 +177,15 @@ pub fn App.survey_one_batch(edit self) {
 // Returns what the survey found at the current threshold, once it's whole.
 pub fn App.findings(self) -> read Findings? {
   (try @survey.results).value[@walk().threshold.twentieths]
+}
+
+// Returns none while the survey is unfinished, or if its list is empty.
+pub fn App.selected_listing(self) -> Listing? { (try @findings()).list.get(@survey_row) }
+
+pub fn App.compare_selected_star(edit self) {
+  listing = @selected_listing() else return
+  @choose(listing.star)
+  @open(:comparing)
 }
 
 pub fn App.next_budget(edit self) { @budget = @budget.next() }

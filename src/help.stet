@@ -11,7 +11,7 @@ const keys: List<(Text, Text)> = [
   ("Home End", "first step, last step"),
   ("p", "play or pause"),
   ("+ -", "raise or lower the threshold θ"),
-  ("Enter", "go from one of the worst groups to its step"),
+  ("Enter", "go to a group's step, or to a surveyed star"),
   ("b t", "survey: change the budget, take the advised θ"),
   ("w a s d", "choose a star above, left, below or right"),
   ("n # click", "choose the next star, a numbered one, or any"),
@@ -25,14 +25,14 @@ const terms = "A square of side s, whose center of mass is d away, is one mass i
   + "Errors are shares of the group's exact pull, and of the exact net force. G is 1."
 
 pub fn hints(app: App) {
-  own: (Str, Str) = if app.stage is :comparing {
-    ("enter", "its step")
-  } else {
-    ("p", if app.is_playing { "pause" } else { "play" })
+  own: (Str, Str) = match app.stage {
+    :dividing | :walking => ("p", if app.is_playing { "pause" } else { "play" })
+    :comparing => ("enter", "its step")
+    :surveying => ("enter", "its star")
   }
 
   others: List<(Str, Str)> = if app.stage is :surveying {
-    [("b", "budget"), ("t", "take advice")]
+    [("b", "budget"), ("t", "advised θ")]
   } else {
     [("wasd", "star"), ("g", "generate")]
   }

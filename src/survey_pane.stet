@@ -6,7 +6,7 @@ import ./chart { Bar, error_height }
 import ./findings { Budget, Findings }
 import ./numbers { percent, saving }
 import ./survey { Survey }
-import ./widgets { heading, muted }
+import ./widgets { heading, muted, number_column }
 
 // Each row is a power of ten.
 const chart_rows = 5
@@ -21,6 +21,9 @@ pub fn show(edit app: App) {
   if app.survey.results is some(results) {
     percentile_chart(results.value, app.walk().threshold.twentieths, app.budget)
   }
+
+  selected = star_list(found, app.survey_row, app.budget)
+  if selected != app.survey_row { app.go_to(selected) }
 }
 
 fn title(survey: Survey) -> Text {
@@ -63,4 +66,20 @@ fn percentile_chart(by_threshold: [Findings], current: Size, budget: Budget) {
 
   chart.show(bars, current, chart_rows)
   chart.axis(current)
+}
+
+// Returns the row that's selected now.
+fn star_list(found: Findings, selected: Size, budget: Budget) -> Size {
+  columns = [
+    ui.TableColumn { title: "star", align: :right },
+    number_column("error", 12),
+    number_column("pulls", 14),
+  ]
+
+  ui.table_list("stars", columns, found.list.size, selected, (row, column) => {
+    listing = found.list[row]
+    cells = ["{listing.star + 1}", percent(listing.error), listing.pulls.with_commas()]
+    color: Color = if budget.is_exceeded_by(listing.error) { over_color } else { :usual }
+    ui.label(cells[column], style: Style { color }, align: :right)
+  })
 }

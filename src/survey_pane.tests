@@ -2,12 +2,24 @@
 import ./model
 import ./samples
 import ./scatter { Recipe }
-import ./screens { Screen, bar_heights, cases, clumps, generated, surveyed }
+import ./screens { Screen, bar_heights, cases, clumps, end_key, generated, left_key, surveyed }
 
 // Returns the pane's lines after these keys, and any wait that they bring.
 fn Screen.lines_after(edit self, keys: Str) -> List<Text> {
   _ = @press_and_wait(keys)
   @look("").pane.map(row => row.words())
+}
+
+// Returns the rows of the list that are in sight.
+fn Screen.listed(edit self) -> List<Text> {
+  lines = @lines_after("")
+  titles = lines.find("star error pulls") else return []
+  lines[titles + 1..].filter(line => not line.is_empty())
+}
+
+fn Screen.selected_after(edit self, keys: Str) -> Text {
+  _ = @press_and_wait(keys)
+  @look("").pane[15..].filter(row => row.is_selected()).map(row => row.words()).join("\n")
 }
 
 // Returns the advised θ for 1%, 0.1% and 10%.
@@ -42,7 +54,9 @@ test "the opening scatter's work and errors" {
 }
 
 test "a star with no net force counts in the work, and not among the errors" {
-  lines = surveyed(case_3).lines_after("++++++")
+  var screen = surveyed(case_3)
+  lines = screen.lines_after("++++++")
+  expect screen.listed() == ["1 25.0% 1", "3 0% 2"]
   expect lines.has("Work: 5 pulls, not 6") and lines.has("1 star has no net force")
   expect lines.has("Error: median 0%, worst 25.0%") and lines.has("99th percentile: 25.0%")
 }
@@ -64,7 +78,7 @@ test "with no net force at all, the errors are n/a, and there's no advice to tak
   expect lines.has("{count} no net force") and lines.has("So there's no chart or advice.")
   expect not lines.any(line => line.contains("Advice") or line.contains("scale"))
   before = screen.press("")
-  expect screen.press("t") == before
+  expect screen.listed().is_empty() and screen.press("t\r \r") == before
 }
 
 test "2,500 stars are sampled" {
@@ -74,6 +88,7 @@ test "2,500 stars are sampled" {
   expect lines[..2] == ["A sample of 1,000 of 2,500 stars", "Work: 110,873 pulls, not 2,499,000"]
   expect lines.has("Error: median 0.94%, worst 29.9%") and lines.has("99th percentile: 13.4%")
   expect lines.has("480 stars are over the budget of 1%")
+  expect screen.listed()[0] == "1351 29.9% 71"
   expect screen.advice_for_each_budget() == ["0.15", "0.05", "0.45"]
 }
 
@@ -83,6 +98,8 @@ test "t takes the advice, and b goes round the budgets without changing θ" {
   lines = screen.lines_after("t")
   expect lines.has("Work: 13,086 pulls, not 39,800") and lines.has("99th percentile: 0.64%")
   expect lines.has("2 stars are over the budget of 1%")
+  expect screen.listed()[0].starts_with("109 3.56% ")
+    and screen.listed()[1].starts_with("161 1.29% ")
   taken = screen.press("")
   expect taken.contains("#1  θ = 0.25")
   expect screen.advice_for_each_budget() == ["0.25", "0.10", "0.65"]
@@ -135,6 +152,62 @@ test "each θ's bar stands as high as its 99th percentile, and is hatched if tha
   }
 }
 
+test "Space moves down the list, and Enter opens stage 3 on the selected star" {
+  var screen = generated(clumps)
+  figures = screen.lines_after("4")
+  expect screen.listed()[..3] == ["169 6.09% 41", "71 5.66% 44", "74 4.16% 40"]
+  expect screen.selected_after(" ") == "71 5.66% 44" and screen.press("").contains("#1  θ")
+  text = screen.press("\r")
+  expect text.contains("#71  θ") and text.contains("Work: 44 pulls, not 199")
+  expect text.contains("Error: 5.66% of the net")
+  expect screen.press("4").contains("median") and screen.lines_after("") == figures
+}
+
+test "equal errors are listed by number" {
+  expect surveyed("0 0\n1 0").listed() == ["1 0% 1", "2 0% 1"]
+}
+
+test "each row is the model's, and has just what stage 3 shows for its star" {
+  set_time_limit(120s)
+  case = each(cases)
+  var screen = case.screen()
+  for row, star in model.survey(case.stars(), case.twentieths) {
+    (number, error) = (star.star + 1, percent(star.error))
+    expect screen.selected_after(if row == 0 { "4" } else { "4 " })
+      == "{number} {error} {star.pulls}"
+    text = screen.press("\r")
+    expect text.contains("#{number}  θ") and text.contains("Work: {star.pulls} pull")
+    expect text.contains("Error: {error} of the net")
+  }
+}
+
+test "each stepping key moves through the list, and leaves the chosen star" {
+  (keys, row) = each(
+    ("\x1b[C\x1b[C", 2),
+    ("\x1b[B\x1b[B", 2),
+    ("   \x1b[A", 2),
+    ("   {left_key}", 2),
+    ("   \x1b[H", 0),
+    ("{end_key} ", 199),
+  )
+
+  var screen = generated(clumps)
+  _ = screen.press_and_wait("4")
+  star = model.survey(scatter.generate(clumps), 10)[row].star
+  expect screen.selected_after(keys).starts_with("{star + 1} ") and screen.app.walk().chosen == 0
+}
+
+test "another θ or other stars return the list to its top, and nothing else does" {
+  var screen = generated(clumps)
+  _ = screen.press_and_wait("4")
+  last = screen.selected_after(end_key)
+  expect screen.selected_after("bn3 4bb") == last
+  change = each("+", "-", "t", "2+4", "r")
+  var fresh = generated(clumps)
+  _ = fresh.press_and_wait("4n")
+  expect screen.press_and_wait(change) == fresh.press_and_wait(change)
+}
+
 // These take several batches.
 const crowd = Recipe { ..clumps, count: 1000 }
 
@@ -147,7 +220,7 @@ test "the survey only runs in its own stage, and shows just its count until it's
   expect 0 < done < 1000 and text.contains("Surveying: {done} of 1,000 done")
   expect not text.contains("Work") and not text.contains("median")
 
-  expect screen.press("t") == text
+  expect screen.press("t\r {end_key}") == text
   expect screen.press("+2").contains("θ = 0.55") and screen.tick().contains("Step 1 of")
   expect screen.press("4").contains("Surveying: {done} of 1,000 done")
   expect screen.press_and_wait("") == generated(crowd).press_and_wait("+4")

@@ -57,6 +57,7 @@ fn handle_keys(edit app: App) {
   if app.stage is :surveying {
     if ui.is_pressed(:char('b')) { app.next_budget() }
     if ui.is_pressed(:char('t')) { app.take_advice() }
+    if ui.is_pressed(:enter) { app.compare_selected_star() }
   }
 
   if ui.is_pressed(:char('w')) { app.choose_neighbor(:north) }
