@@ -33,8 +33,9 @@ pub type App {
   pub readonly step: Size = 0,
   pub readonly rank: Size = 0,
   pub readonly survey_row: Size = 0,
-  // This is none while the map follows the steps by itself.
-  pub readonly fixed_zoom: Size? = none,
+  // The zooms that were set by hand. The first three stages share one, and the survey has its own.
+  shared_zoom: Size? = none,
+  survey_zoom: Size? = none,
   pub readonly is_playing: Bool = false,
   pub dialog: Dialog = :closed,
 }
@@ -67,7 +68,10 @@ pub fn App.walk(self) -> read Walk { @ledger().walk }
 
 pub fn App.tree(self) -> read Tree { @walk().tree.value }
 
-pub fn App.open(edit self, stage: Stage) { (@stage, @is_playing) = (stage, false) }
+pub fn App.open(edit self, stage: Stage) {
+  if stage != @stage { @survey_zoom = none }
+  (@stage, @is_playing) = (stage, false)
+}
 
 fn App.position(self) -> Size {
   match @stage {
@@ -206,11 +210,20 @@ pub fn App.take_advice(edit self) {
 // How many levels of squares the map can show at once.
 const levels_in_view = 3
 
+// Returns none while the map follows the steps by itself.
+pub fn App.fixed_zoom(self) -> Size? {
+  if @stage is :surveying { @survey_zoom } else { @shared_zoom }
+}
+
+fn App.fix_zoom(edit self, zoom: Size?) {
+  if @stage is :surveying { @survey_zoom = zoom } else { @shared_zoom = zoom }
+}
+
 // The chosen star is always in view.
 pub fn App.camera(self) -> Camera {
   target = @walk().star().position()
   field = @tree().root.square
-  if @fixed_zoom is some(zoom) { return Camera.on(target, field, zoom) }
+  if @fixed_zoom() is some(zoom) { return Camera.on(target, field, zoom) }
 
   match @stage {
     :dividing => {
@@ -241,7 +254,7 @@ fn App.camera_for(self, step: Size, context: Size) -> Camera {
 
 // Stops at the whole field, and just past the smallest square.
 pub fn App.zoom_by(edit self, change: i8) {
-  @fixed_zoom = (@camera().zoom + change).clamp(0, @levels.size)
+  @fix_zoom((@camera().zoom + change).clamp(0, @levels.size))
 }
 
-pub fn App.follow(edit self) { @fixed_zoom = none }
+pub fn App.follow(edit self) { @fix_zoom(none) }

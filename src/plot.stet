@@ -96,6 +96,18 @@ pub fn Plot.dot(edit self, point: Vector, color: Color) {
 
 pub fn Plot.mark(edit self, point: Vector, mark: Char, color: Color) {
   (column, row) = @projection.cell_of(point)
+  @mark_cell(column, row, mark, color)
+}
+
+// Marks the cells on either side of a point that's in sight, which leaves its own mark showing.
+pub fn Plot.bracket(edit self, point: Vector, color: Color) {
+  (column, row) = @projection.cell_of(point)
+  if not 0 <= column < @projection.columns { return }
+  @mark_cell(column - 1, row, '[', color)
+  @mark_cell(column + 1, row, ']', color)
+}
+
+fn Plot.mark_cell(edit self, column: Int, row: Int, mark: Char, color: Color) {
   @change(column, row, cell => {
     cell.mark = mark
     cell.mark_color = color

@@ -49,9 +49,9 @@ fn draw(app: App, projection: Projection) -> Plot {
 
 fn title(app: App, zoom: Size) -> Text {
   source = "{app.tree().stars.size.with_noun("star", "stars")} · {app.source.name()}"
-  if zoom == 0 and app.fixed_zoom is none { return source }
+  if zoom == 0 and app.fixed_zoom() is none { return source }
   scale = if zoom <= 10 { "{1 << zoom}" } else { "2^{zoom}" }
-  "×{scale}{if app.fixed_zoom is none { "" } else { " fixed" }} · {source}"
+  "×{scale}{if app.fixed_zoom() is none { "" } else { " fixed" }} · {source}"
 }
 
 fn legend(stage: Stage) {
@@ -59,7 +59,7 @@ fn legend(stage: Stage) {
     :dividing => [("⠪ sharing", waiting_color), ("⠪ settled", alone_color)]
     :walking => [("⠪ to do", waiting_color), ("⠪ alone", alone_color), ("⠪ grouped", group_color)]
     :comparing => [("⠪ alone", alone_color), ("⠪ grouped", group_color), ("1-5 worst", worst_color)]
-    :surveying => []
+    :surveying => [("* over budget", worst_color), ("[ ] selected", highlight)]
   }
 
   ui.canvas(height: :fixed(1), (edit frame) => {
@@ -104,7 +104,18 @@ fn draw_worst(edit plot: Plot, app: App) {
 }
 
 fn draw_survey(edit plot: Plot, app: App) {
-  for star in app.tree().stars { plot.dot(star.position(), waiting_color) }
+  stars = app.tree().stars
+  for star in stars { plot.dot(star.position(), waiting_color) }
+  found = app.findings() else return
+  for listing in found.list {
+    if app.budget.is_exceeded_by(listing.error) {
+      plot.mark(stars[listing.star].position(), '*', worst_color)
+    }
+  }
+
+  if app.selected_listing() is some(selected) {
+    plot.bracket(stars[selected.star].position(), highlight)
+  }
 }
 
 fn draw_step(edit plot: Plot, app: App, step: Step) {

@@ -218,11 +218,51 @@ test "the threshold's map numbers the five worst groups, and points out the sele
   }
 }
 
+test "the survey's map has the whole field, the stars over the budget and the selected one" {
+  set_time_limit(120s)
+  case = each(cases)
+  (stars, opened) = framed(case)
+  var screen = opened
+  surveyed = model.survey(stars, case.twentieths)
+  camera = Camera { anchor: vector.zero, shift: vector.zero, span: 256.0, zoom: 0 }
+  _ = screen.press_and_wait("4")
+  for selected, (keys, budget) in [("", 0.01), (" b", 0.001), (" b", 0.1)] {
+    parts = screen.look(keys)
+    var marks = Map<Place, (Char, Text)>()
+    for over in surveyed.filter(each => each.error > budget) {
+      marks[place_of(stars[over.star].position(), camera)] = ('*', "* over budget")
+    }
+
+    (across, down) = place_of(stars[surveyed[selected].star].position(), camera)
+    marks[(across - 1, down)] = ('[', "[ ] selected")
+    marks[(across + 1, down)] = (']', "[ ] selected")
+    marks[place_of(stars[case.chosen].position(), camera)] = ('@', "@ star")
+    dotted = Set.of(stars.map(star => place_of(star.position(), camera)))
+    for row, line in parts.map {
+      for column, cell in line.cells {
+        if marks.get((column, row)) is some((glyph, name)) {
+          expect (cell.glyph, cell.style.color) == (glyph, color_named(parts, name))
+        } else {
+          expect not cell.style.bold and cell.is_dots() == dotted.has((column, row))
+        }
+      }
+    }
+  }
+}
+
+test "the selected star is marked even if it's the chosen one, but not once it's out of sight" {
+  var screen = screens.surveyed("1 1\n2 0\n0 0\n0 2")
+  expect screen.press("-".repeat(10)).contains("[@]")
+  expect screen.look(" zzz").map
+    .all(row => not row.text().contains("[") and not row.text().contains("]"))
+}
+
 test "no two things in a legend share a color, with each other or with the line for d" {
   (key, names) = each(
     ("1", "star,sharing,settled"),
     ("2", "star,to do,alone,grouped"),
     ("3", "star,alone,grouped,worst"),
+    ("4", "star,over budget"),
   )
 
   parts = screens.generated(screens.clumps).look(key)

@@ -88,6 +88,15 @@ test "a zoom that's set by hand stays until it's cleared" {
   expect screen.press("c{left_key}") == following
 }
 
+test "the survey's map starts on the whole field, and leaves the other stages' zoom alone" {
+  var screen = generated(clumps)
+  zoomed = screen.press("2zz")
+  whole = screen.press_and_wait("4")
+  expect screen.app.camera().zoom == 0 and not whole.contains("fixed")
+  expect screen.press("z4").contains("×2 fixed") and screen.press("c") == whole
+  expect screen.press("z2") == zoomed and screen.press("4") == whole
+}
+
 test "changing the threshold changes the decision on the same square" {
   var screen = generated(clumps)
   expect screen.press("2    ").contains("s/d = 0.448 < θ = 0.50: passes")
@@ -288,8 +297,8 @@ test "the chosen star is on the map at every stage and zoom, however close the n
   if far is some(other) { stars.push(other) }
   var screen = showing(stars)
   _ = screen.press(each("", "n"))
-  for keys in ["1", end_key, "2", " ", end_key, "3", "z", "z", "z"] {
-    expect map_of(screen.press(keys)).contains("@")
+  for keys in ["1", end_key, "2", " ", end_key, "4", "z", "3", "z", "z", "z"] {
+    expect map_of(screen.press_and_wait(keys)).contains("@")
   }
 
   // Then come the closest zooms that can be set by hand.
