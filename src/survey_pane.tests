@@ -1,8 +1,11 @@
 // Stage 4, as it's read off the screen. The cases with figures are the owner's.
+import ./findings { Reading }
+import ./ledger { Tally }
 import ./model
 import ./samples
 import ./scatter { Recipe }
 import ./screens { Screen, bar_heights, cases, clumps, end_key, generated, left_key, surveyed }
+import ./vector { Vector }
 
 // Returns the pane's lines after these keys, and any wait that they bring.
 fn Screen.lines_after(edit self, keys: Str) -> List<Text> {
@@ -242,4 +245,30 @@ test "other stars in the middle of a survey get their own, with the same budget"
   text = screen.press_and_wait("r")
   expect text.contains("over the budget of 0.1%")
   expect text == generated(Recipe { ..clumps, count: 5000, seed: 2 }).press_and_wait("4b")
+}
+
+test "a survey goes on behind a dialog, and its list then takes the arrows" {
+  var screen = generated(clumps)
+  _ = screen.press_and_wait("4{each("?", "#")}")
+  _ = screen.press("\x1b")
+  expect screen.selected_after("\x1b[B") == "71 5.66% 44"
+}
+
+test "no figure is cut for a thousand stars among a million, or among many more" {
+  count = each(1_000_000, 100_000_000)
+  pull = Vector { x: 1.0, y: 0.0 }
+  total = Tally { exact: pull, error: pull.times(1e-9), stars: count - 1, singles: count - 1 }
+  found = Findings.new(List.filled_by(1000, at => Reading { star: count - 1000 + at, total }))
+  var session = ui.Session.new((widgets.pane_width, 22))
+  text = session
+    .render((edit provider) => with ui.View = edit provider {
+      figures(found, :tight)
+      _ = star_list(found, 999, :tight)
+    })
+    .text()
+
+  pulls = (1000 * (count - 1)).with_commas()
+  words = text.words().list().join(" ")
+  expect words.starts_with("Work: {pulls} pulls, not {pulls} ") and not words.contains("…")
+  expect words.contains("{count} <0.001% {(count - 1).with_commas()}")
 }

@@ -1,4 +1,5 @@
 // What the keys do. What each pane and the map show is tested beside them.
+import ./findings { Findings, Reading }
 import ./gravity { Coordinate, Star, Stars }
 import ./ledger { Ledger }
 import ./model
@@ -339,7 +340,9 @@ test "the help fits the screen, and closes" {
   var screen = generated(clumps)
   plain = screen.press("")
   text = screen.press("?")
-  expect text.contains("1 2 3") and text.contains("G is 1.")
+  expect text.contains("1 2 3 4")
+    and text.contains("take the advised θ")
+    and text.contains("G is 1.")
   expect screen.press("?") == plain
 }
 
@@ -347,6 +350,9 @@ const any_key: List<Text> = [
   "1",
   "2",
   "3",
+  "4",
+  "4b",
+  "4t",
   " ",
   "     ",
   left_key,
@@ -389,7 +395,21 @@ fn Screen.explore(edit self, choices: Choices) {
       Ledger.new(Walk.new(Frozen.of(Tree.new(@app.source.stars())), shown.chosen, shown.threshold))
     expect @app.ledger().entries == fresh.entries and @app.levels == fresh.walk.tree.levels()
     expect text.contains("#{shown.chosen + 1}  θ = {shown.threshold}") and not text.contains("NaN")
+    if @app.findings() is some(found) {
+      readings = List.filled_by(fresh.walk.tree.stars.size, star => {
+        Reading { star, total: ledger.total_of(Walk.new(fresh.walk.tree, star, shown.threshold)) }
+      })
+
+      expect found == Findings.new(readings)
+    }
   }
+}
+
+test "any keys in a whole survey" (grid: samples.GridStars, choices: Choices) {
+  set_time_limit(120s)
+  var screen = showing(samples.from_grid(grid))
+  _ = screen.press_and_wait("4")
+  screen.explore(choices)
 }
 
 test "any keys, on stars that tie and coincide" (grid: samples.GridStars, choices: Choices) {
@@ -427,8 +447,12 @@ test "every stage can be drawn at the limits of a number, on a terminal of any s
     "\x1b[<0;2;3M",
     "c",
     "\r",
+    "4",
+    end_key,
+    "bt",
+    "\r",
   ] {
-    expect not screen.press(key).contains("NaN")
+    expect not screen.press_and_wait(key).contains("NaN")
   }
 }
 
@@ -437,8 +461,9 @@ test "nothing in a pane or the top line is cut short, for any stars that can be 
 ) {
   set_time_limit(120s)
   var screen = showing(stars)
-  for keys in ["1{end_key}", "2", " ", end_key, "3{"+".repeat(10)}", "\r"] {
-    parts = screen.look(keys)
+  for keys in ["1{end_key}", "2", " ", end_key, "3{"+".repeat(10)}", "\r", "4", end_key, "bt"] {
+    _ = screen.press_and_wait(keys)
+    parts = screen.look("")
     for row in [parts.header] + parts.pane { expect not row.text().contains("…") }
   }
 }

@@ -1,6 +1,6 @@
-// Runs the built program, PROGRAM, on a terminal of its own. It goes through the three stages with
-// 100,000 stars from a file, and walks a million that are generated. Whole screens are tested in
-// src/view.tests.
+// Runs the built program, PROGRAM, on a terminal of its own. It goes through the four stages with
+// 100,000 stars from a file, types during a survey, and walks a million that are generated. Whole
+// screens are tested in src/view.tests.
 import exec
 import io
 import net
@@ -26,8 +26,9 @@ fn save_galaxy() {
   io.save("galaxy.csv", text)
 }
 
-// Types each turn's keys and waits for its text, and then quits.
-fn play(command: exec.Command, turns: [(Str, Str)]) {
+// Types each turn's keys and waits for its text, and then quits. Once the first turn has opened the
+// screen, each turn and the quitting may take up to `limit`.
+fn play(command: exec.Command, limit: Duration, turns: [(Str, Str)]) {
   options = exec.Start {
     input: :terminal,
     output: :terminal,
@@ -39,32 +40,49 @@ fn play(command: exec.Command, turns: [(Str, Str)]) {
   :started(child) = exec.start(command, options) else panic("it didn't start")
   terminal = Exec.stream(child, :input) else panic("it has no terminal")
   var screen = tui.Pane.new(80, 24, 0)
-  for (keys, text) in turns {
+  for at, (keys, text) in turns {
+    typed = Clock.monotonic()
     terminal.add(keys.bytes)
     wait_for(terminal, edit screen, text)
+    if at > 0 and Clock.monotonic() - typed > limit { panic("it took over {limit} to show {text}") }
   }
 
+  quitting = Clock.monotonic()
   terminal.add("q".bytes)
 
   // Read to the end, since it can't end while the terminal's buffer is full.
   while tasks.limit_waits(60s, () => terminal.next()) is not none {}
   if not exec.wait_for_end(child) is :exited(0) { panic("it didn't end cleanly") }
+  if Clock.monotonic() - quitting > limit { panic("it took over {limit} to quit") }
 }
 
 fn main() {
   program = Env.get("PROGRAM") else panic("PROGRAM isn't set")
   save_galaxy()
-  play("{program} galaxy.csv", [
+  play("{program} galaxy.csv", 60s, [
     ("", "100,000 stars · galaxy.csv"),
     ("\x1b[F", "The tree is finished"),
     ("2\x1b[F", "So far 99,999 of 99,999"),
     ("#100000\r", "#100000  θ = 0.50"),
     ("3----------", "Work: 99,999 pulls, not 99,999"),
+    ("4", "Work: 99,999,000 pulls, not 99,999,000"),
   ])
 
-  play("{program} --stars 1000000", [
+  // If t had changed θ, + wouldn't reach 0.55.
+  play("{program} --stars 100000", 1s, [
+    ("", "100,000 stars · clumps"),
+    ("4", "of 1,000 done"),
+    ("t+", "θ = 0.55"),
+    ("2", "Step 1 of"),
+    ("4", "of 1,000 done"),
+    ("b", "The budget is 0.1%"),
+  ])
+
+  play("{program} --stars 1000000", 60s, [
     ("", "1,000,000 stars · clumps"),
     ("2\x1b[F", "So far 999,999 of 999,999"),
     ("----------", "999,999 pulls"),
+    ("#1000000\r++4", "A sample of 1,000 of 1,000,000 stars"),
+    ("", "#1000000  θ = 0.10  saved"),
   ])
 }
