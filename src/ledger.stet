@@ -1,4 +1,6 @@
 // The forces along a walk: what the method uses at each step, beside the exact answer.
+part ledger_proofs
+
 import ./gravity { Star }
 import ./vector { Vector }
 import ./walk { Step, Walk, counts_all_but_one, stars_counted }
@@ -122,22 +124,6 @@ pub fn tally_of(step: Step, star: Star, stars: [Star]) -> Tally {
     :open_own(_) | :open_near(_) => Tally { tests: 1 }
     :skip_self => Tally {}
   }
-}
-
-// Returns the sum over the whole walk, without keeping each step's part.
-pub fn total_of(walk: Walk) -> Tally {
-  claim is_sum_of(result, walk.steps, walk.tree.stars[walk.chosen], walk.tree.stars)
-  claim result.stars == walk.tree.stars.size - 1
-
-  proof counts_all_but_one(walk)
-  var total = Tally {}
-  for at, step in walk.steps {
-    invariant is_sum_of(total, walk.steps[..at], walk.tree.stars[walk.chosen], walk.tree.stars)
-
-    total = total.plus(tally_of(step, walk.star(), walk.tree.stars))
-  }
-
-  total
 }
 
 // `so_far` includes this step.

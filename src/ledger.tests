@@ -46,7 +46,7 @@ test "the totals match the direct sum" (grid: samples.GridStars, pick: u8, at: T
   expect total.stars == stars.size - 1
   expect total.exact.distance_to(direct) < 1e-6
   expect total.used.minus(total.error).distance_to(direct) < 1e-6
-  expect ledger.entries.last()?.so_far == total and total_of(ledger.walk) == total
+  expect ledger.entries.last()?.so_far == total
 }
 
 fn expect_same_sum(tally: Tally, visits: [model.Visit]) {

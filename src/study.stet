@@ -2,7 +2,7 @@
 // other.
 import ./gravity { StarId }
 import ./ledger { Ledger, Tally }
-import ./sweep { total_at, totals }
+import ./sweep { is_total_at, totals }
 import ./tree { Tree }
 import ./walk { Threshold, Walk }
 
@@ -16,7 +16,7 @@ pub type Study {
 
   // The sweep is never left over from another star or another tree.
   claim every twentieths, total in @sweep {
-    identical(total, total_at(@ledger.walk.tree, @ledger.walk.chosen, Threshold { twentieths }))
+    is_total_at(total, @ledger.walk.tree.value, @ledger.walk.chosen, Threshold { twentieths })
   }
 
 pub fn Study.new(take tree: Frozen<Tree>, chosen: StarId, threshold: Threshold) -> Study {

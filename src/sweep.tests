@@ -1,7 +1,7 @@
 import ./gravity { Stars }
-import ./ledger { Ledger }
 import ./samples
 import ./scatter { Recipe }
+import ./walk { Walk }
 
 fn expect_totals_of_walks(stars: Stars) {
   tree = Frozen.of(Tree.new(stars))

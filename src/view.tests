@@ -397,7 +397,7 @@ fn Screen.explore(edit self, choices: Choices) {
     expect text.contains("#{shown.chosen + 1}  θ = {shown.threshold}") and not text.contains("NaN")
     if @app.findings() is some(found) {
       readings = List.filled_by(fresh.walk.tree.stars.size, star => {
-        Reading { star, total: ledger.total_of(Walk.new(fresh.walk.tree, star, shown.threshold)) }
+        Reading { star, total: Ledger.new(Walk.new(fresh.walk.tree, star, shown.threshold)).total }
       })
 
       expect found == Findings.new(readings)

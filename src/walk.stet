@@ -62,6 +62,55 @@ pub type Walk {
   // The square, the mass and the center that a step uses are those of its stars.
   claim every step in @steps { is_true_to(step.node.value, @tree.stars) }
 
+  // The steps are just these, in this order, which fixes how their sums round.
+  claim identical(@steps, steps_from(@tree.root, @tree.stars[@chosen], @chosen, @threshold))
+
+// A square's own step comes first, and then the steps inside it, unless it's a group.
+pub spec fn steps_from(
+  node: Frozen<Node>,
+  star: Star,
+  chosen: StarId,
+  threshold: Threshold,
+) -> [Step] {
+  own = own_steps(node, star, chosen, threshold)
+  if own is [Step { decision: :group(_), .. }] { return own }
+  if node.children.size == 0 { return own + single_steps(node, node.members, chosen) }
+  own + node.children.flat_map(child => steps_from(child, star, chosen, threshold))
+}
+
+pub spec fn own_steps(
+  node: Frozen<Node>,
+  star: Star,
+  chosen: StarId,
+  threshold: Threshold,
+) -> [Step] {
+  if node.members.size <= 1 { return [] }
+  [Step { node, decision: decide(node.value, star, chosen, threshold) }]
+}
+
+pub spec fn single_steps(node: Frozen<Node>, ids: [StarId], chosen: StarId) -> [Step] {
+  ids.map(id => Step { node, decision: if id == chosen { :skip_self } else { :alone(id) } })
+}
+
+pub spec fn steps_from_each(
+  nodes: [Frozen<Node>],
+  star: Star,
+  chosen: StarId,
+  threshold: Threshold,
+) -> [Step] {
+  nodes.flat_map(node => steps_from(node, star, chosen, threshold))
+}
+
+pub spec fn steps_inside(
+  node: Frozen<Node>,
+  star: Star,
+  chosen: StarId,
+  threshold: Threshold,
+) -> [Step] {
+  if node.children.size == 0 { return single_steps(node, node.members, chosen) }
+  steps_from_each(node.children, star, chosen, threshold)
+}
+
 spec fn times_counted(steps: [Step], id: StarId) -> Int {
   steps.sum(step => match step.decision {
     :group(_) => step.node.members.count_of(id)
@@ -155,6 +204,8 @@ fn visit(
     }
   }
 
+  claim identical(steps, old steps + steps_from(node, star, chosen, threshold))
+
   // A lone star is already one mass, so there's nothing to decide.
   if node.members.size > 1 {
     decision = decide(node.value, star, chosen, threshold)
@@ -162,8 +213,11 @@ fn visit(
     if decision is :group(_) { return }
   }
 
+  spec before = steps
   if node.children.is_empty() {
-    for id in node.members {
+    for at, id in node.members {
+      invariant identical(steps, before + single_steps(node, node.members[..at], chosen))
+
       steps.push(Step { node, decision: if id == chosen { :skip_self } else { :alone(id) } })
     }
   } else {
@@ -177,6 +231,11 @@ fn visit(
               node.children[..at].sum(done => done.members.count_of(id))
             }
       }
+
+      invariant identical(
+        steps,
+        before + steps_from_each(node.children[..at], star, chosen, threshold),
+      )
 
       visit(child, star, chosen, threshold, edit steps)
     }

@@ -34,3 +34,23 @@ proof fn sources_are_counted(steps: [Step]) {
 
   claim every id in steps.flat_map(step => sources_of(step)) { 0 <= id <= Size.largest() }
 }
+
+pub proof fn lower_thresholds_open_too(node: Node, star: Star, chosen: StarId, high: Threshold) {
+  require decide(node, star, chosen, high) is not :group(_)
+  claim every twentieths in 0..high.twentieths {
+    decide(node, star, chosen, Threshold { twentieths }) is not :group(_)
+  } by {
+    ratio = node.square.side() / star.position().distance_to(node.combined.position)
+    if tie.is_clearly_below(ratio, F64(twentieths) / 20.0) {
+      passes_higher(ratio, twentieths, high.twentieths)
+    }
+  }
+}
+
+proof fn passes_higher(ratio: F64, low: Int, high: Int) {
+  require 0 <= low < high <= max_twentieths, tie.is_clearly_below(ratio, F64(low) / 20.0)
+  claim tie.is_clearly_below(ratio, F64(high) / 20.0)
+
+  prove F64(low) / 20.0 + 0.04 <= F64(high) / 20.0 <= 2.0
+  prove F64(high) / 20.0 - ratio >= 0.01 by { cases ratio < 0.0 }
+}
