@@ -180,6 +180,11 @@ pub fn App.survey_one_batch(edit self) {
 
 // Returns what the survey found at the current threshold, once it's whole.
 pub fn App.findings(self) -> read Findings? {
+  claim (result is not none) == @survey.is_whole()
+  claim if result is some(found) and @survey.results is some(results) {
+    identical(found, results.value[@walk().threshold.twentieths])
+  }
+
   (try @survey.results).value[@walk().threshold.twentieths]
 }
 
@@ -197,6 +202,13 @@ pub fn App.next_budget(edit self) { @budget = @budget.next() }
 // Returns the advised threshold and the share of work that it saves. There's none until the survey
 // is whole, or if no star has a net force.
 pub fn App.advice(self) -> (Threshold, F64)? {
+  claim (result is not none) == (@findings() is some(found) and not found.list.is_empty())
+  claim if result is some((advised, _)) and @survey.results is some(results) {
+    every found in results.value[..=advised.twentieths] { found.is_safe_for(@budget) }
+      and not (results.value.get(advised.twentieths + 1) is some(next)
+        and next.is_safe_for(@budget))
+  }
+
   by_threshold = (try @survey.results).value
   if by_threshold[@walk().threshold.twentieths].list.is_empty() { return none }
   advised = findings.advise(by_threshold, @budget)
