@@ -111,15 +111,9 @@ proof fn counts_around(findings: Findings, at: Int) {
   claim findings.list.count(listing => listing.error <= findings.errors[at]) > at
 
   (errors, mark) = (findings.errors, findings.errors[at])
-  listed = findings.list.map(listing => listing.error)
   prove every error in errors[at..] { not (error < mark) }
   prove errors[at..].count(error => error < mark) == 0
-  prove errors.count(error => error < mark) <= at
-  prove every error in errors[..at + 1] { error <= mark }
-  prove errors[..at + 1].count(error => error <= mark) == at + 1
   prove errors.count(error => error <= mark) > at
-  prove listed.count(error => error < mark) == errors.count(error => error < mark)
-  prove listed.count(error => error <= mark) == errors.count(error => error <= mark)
 }
 
 pub fn Findings.count_over(self, budget: Budget) -> Size {

@@ -53,7 +53,6 @@ pub proof fn steps_add_in_turn(sum: Sum, early: [Step], late: [Step], star: Star
 
   if late.size > 0 {
     steps_add_in_turn(sum, early, late[..late.size - 1], star, stars)
-    prove identical((early + late)[..early.size + late.size - 1], early + late[..late.size - 1])
   }
 }
 

@@ -50,7 +50,4 @@ pub proof fn lower_thresholds_open_too(node: Node, star: Star, chosen: StarId, h
 proof fn passes_higher(ratio: F64, low: Int, high: Int) {
   require 0 <= low < high <= max_twentieths, tie.is_clearly_below(ratio, F64(low) / 20.0)
   claim tie.is_clearly_below(ratio, F64(high) / 20.0)
-
-  prove F64(low) / 20.0 + 0.04 <= F64(high) / 20.0 <= 2.0
-  prove F64(high) / 20.0 - ratio >= 0.01 by { cases ratio < 0.0 }
 }
