@@ -84,7 +84,6 @@ fn add_square(node: Frozen<Node>, stars: [Star], chosen: StarId, edit sums: [Tal
     )
   }
 
-  spec before = sums
   add_inside(node, stars, chosen, edit sums[..opened])
   prove every twentieths in 0..opened {
     adds(
