@@ -1,7 +1,7 @@
 # Notes
 
 ## Open questions about the spec
-- Should an error that equals the budget on paper count as over it, when rounding leaves it a hair above? The ticket says "larger before rounding for display", so for now it does: the budget has no margin for ties, as the test of s/d has. That can only make the advised θ lower.
+- What should a square that holds the chosen star show of its shortcut? The ticket asks for figures on a step that opens a square, but as one mass this one would make the star pull on itself, which rule 2 forbids, and no θ makes it a group. So for now it has no figures, and the pane says why. It could show its other stars as one mass, but the method never takes that shortcut, and their center isn't the one that the test and the map show.
 
 ## Rules that must always hold
 1. Every other star contributes exactly once, alone or within one group.
@@ -14,10 +14,13 @@
 8. A star's error and pulls in the survey are just those that stage 3 shows for it at that θ.
 9. At the advised θ, and at every lower one, at least 99% of the surveyed stars that have a net force are within the budget.
 10. The survey's results are for the stars, θ and budget on the screen, and never come from an unfinished survey.
+11. If raising θ makes an opened square a group, the group's three forces are the ones that were shown when it was opened.
+12. A shortcut that wasn't taken adds nothing to any force, error or count of work.
 
 ## Other rules
 - The test is s/d < θ, where s is the square's side and d runs from the chosen star to the square's center of mass. A tie opens the square, and README.md gives its margin.
 - A square that holds the chosen star is always opened, even if it passes the test, as it can once θ is above 0.7.
+- Any other square that's opened shows the shortcut that wasn't taken, at every θ. Its numbers are written as a group's are, and a share is "n/a" in the same cases.
 - Two stars at the very same place pull on each other with no force. Each is still counted.
 - Stage 3 ranks the chosen star's groups, by the length of the error that each adds to its force.
 - The outermost square is the smallest that holds all the stars, centered on them. If they're all at one place, its side is 1, or 1e-15 of the larger coordinate if that's more.
