@@ -35,7 +35,7 @@ A force is m₁m₂/r², with G = 1 and no softening. An error is the length of 
 Up to 1,000 stars are all surveyed. Of N stars above that, the sample is numbers 1 + ⌊kN/1000⌋, for k from 0 to 999, and each of them still feels all the other stars. The survey runs while stage 4 is open, and shows only its count until it's whole. It covers every θ, so only other stars bring a new wait. On four cores 100,000 stars take about 8 seconds (25 on one, and 45 if they're all in very close pairs), and a million take a minute and a half.
 
 - **The figures** are for the current θ. Each error is a share of that star's own net force. Of n errors, the pth percentile is the ⌈pn/100⌉th smallest, and the median is the 50th. A star with no net force counts in the work, but isn't among the errors or in the list.
-- **The budget** goes round 1%, 0.1% and 10%. An error is over it if it's larger before rounding for display.
+- **The budget** goes round 1%, 0.1% and 10%. An error is over it if it's larger before rounding for display. It has no margin for ties, so an error that equals it on paper may count as over it.
 - **The advice** is the highest θ whose 99th percentile isn't over the budget, along with that of every lower θ, since error doesn't always grow with θ. For a sample it says nothing of the stars that were left out.
 - **The chart** has the 99th percentile for every θ. The current θ is yellow, and the bars over the budget are hatched.
 - **The list** has the largest error first, and equal errors by number. On the map, `*` is a star over the budget, and `[ ]` is around the selected one.
