@@ -2,6 +2,7 @@
 part ledger_proofs
 
 import ./gravity { Star }
+import ./tree { Node }
 import ./vector { Vector }
 import ./walk { Step, Walk, counts_all_but_one, stars_counted }
 
@@ -110,13 +111,7 @@ pub fn tally_of(step: Step, star: Star, stars: [Star]) -> Tally {
   claim is_tally_of(result, step, star, stars)
 
   match step.decision {
-    :group(_) => {
-      members = step.node.members
-      used = star.pull_from(step.node.combined)
-      (exact, gross) = star.exact_pull_from(stars, members)
-      error = used.minus(exact)
-      Tally { used, exact, gross, error, stars: members.size, groups: 1, tests: 1 }
-    }
+    :group(_) => as_one_mass(step.node.value, star, stars)
     :alone(id) => {
       pull = star.pull_from(stars[id].point_mass())
       Tally { used: pull, exact: pull, gross: pull.length(), stars: 1, singles: 1 }
@@ -124,6 +119,14 @@ pub fn tally_of(step: Step, star: Star, stars: [Star]) -> Tally {
     :open_own(_) | :open_near(_) => Tally { tests: 1 }
     :skip_self => Tally {}
   }
+}
+
+// Returns what the square adds if it's a group.
+fn as_one_mass(node: Node, star: Star, stars: [Star]) -> Tally {
+  used = star.pull_from(node.combined)
+  (exact, gross) = star.exact_pull_from(stars, node.members)
+  error = used.minus(exact)
+  Tally { used, exact, gross, error, stars: node.members.size, groups: 1, tests: 1 }
 }
 
 // `so_far` includes this step.
@@ -186,4 +189,16 @@ pub fn Ledger.new(take walk: Walk) -> Ledger {
   proof counts_all_but_one(walk)
   worst.sort_by(at => -entries[at].added.error.length())
   Ledger { walk, entries, total, worst }
+}
+
+// Returns what the square that step `at` opens would have added as a group. One that holds the
+// chosen star has no such shortcut, since the star would pull on itself.
+//
+// This takes a pull for each member, so it's worked out for one step when asked, and isn't kept.
+pub fn Ledger.untaken_shortcut(self, at: Size) -> Tally? {
+  require at < @walk.steps.size
+
+  step = @walk.steps[at]
+  if step.decision is not :open_near(_) { return none }
+  as_one_mass(step.node.value, @walk.star(), @walk.tree.stars)
 }

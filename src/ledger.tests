@@ -81,6 +81,44 @@ test "each step, and each sum so far, is a plain Barnes-Hut's" (
     == model.worst(visits).map(visit => visit.members)
 }
 
+test "an opened square's shortcut, worked out by hand, is in none of the sums" {
+  // Two stars of mass 1 at distances 6 and 8 would be a mass of 2 at distance 7.
+  ledger = ledger_of(samples.at([(0.0, 0.0), (6.0, 0.0), (8.0, 0.0)]), 0, each(0, 5))
+  shortcut = ledger.untaken_shortcut(2) else panic("the pair's square isn't opened")
+  expect shortcut.used.x.is_near(2.0 / 49.0, 1e-15)
+  expect shortcut.exact.x.is_near(1.0 / 36.0 + 1.0 / 64.0, 1e-15)
+  expect shortcut.error.x.is_near(-0.00258645, 1e-8)
+  expect ledger.entries[2].so_far == Tally { tests: 2 }
+  expect ledger.total.error == vector.zero and ledger.total.pulls() == 2
+}
+
+test "a square has an untaken shortcut just when it's opened and doesn't hold the chosen star" (
+  grid: samples.GridStars,
+  pick: u8,
+  threshold: Threshold,
+) {
+  chosen = Int(pick) % grid.size
+  ledger = ledger_of(samples.from_grid(grid), chosen, threshold.twentieths)
+  for at, step in ledger.walk.steps {
+    is_opened = step.decision is :open_own(_) | :open_near(_)
+    expect (ledger.untaken_shortcut(at) is not none)
+      == (is_opened and not step.node.members.has(chosen))
+  }
+}
+
+test "each group adds just what its square's shortcut would have at a threshold of 0" (
+  grid: samples.GridStars,
+  pick: u8,
+  threshold: Threshold,
+) {
+  (stars, chosen) = (samples.from_grid(grid), Int(pick) % grid.size)
+  (low, high) = (ledger_of(stars, chosen, 0), ledger_of(stars, chosen, threshold.twentieths))
+  for at in high.worst {
+    opened = low.walk.counterpart_of(high.walk.steps[at])
+    expect low.untaken_shortcut(opened) == high.entries[at].added
+  }
+}
+
 test "the worst list has every group, largest error first" (grid: samples.GridStars) {
   ledger = ledger_of(samples.from_grid(grid), 0, 20)
   expect Set.of(ledger.worst).size == ledger.total.groups
