@@ -24,6 +24,9 @@ const keys: List<(Text, Text)> = [
 const terms = "A square of side s, whose center of mass is d away, is one mass if s/d < θ. "
   + "Errors are shares of the group's exact pull, and of the exact net force. G is 1."
 
+pub const symbols =
+  "s is the side of the heavy square. d runs from the star @ to the center of mass +."
+
 pub fn hints(app: App) {
   own: (Str, Str) = match app.stage {
     :dividing | :walking => ("p", if app.is_playing { "pause" } else { "play" })
@@ -51,6 +54,7 @@ pub fn dialog(edit app: App) {
     for (key, action) in keys { ui.label("{key.pad_end(11)} {action}") }
     ui.separator()
     ui.text(terms)
+    ui.text(symbols)
     if ui.is_pressed(:escape) or ui.is_pressed(:char('?')) or ui.is_pressed(:char('q')) {
       app.dialog = :closed
     }

@@ -41,6 +41,19 @@ fn pull(star: Star, x: F64, y: F64, mass: F64) -> Vector {
   Vector { x: strength * dx, y: strength * dy }
 }
 
+// Returns this square's step as it would be if its stars were one mass.
+pub fn Visit.as_group(self, stars: [Star], chosen: StarId) -> Visit {
+  inside = @members.map(id => stars[id])
+  pulls = inside.map(each => pull(stars[chosen], each.x, each.y, each.mass))
+  Visit {
+    ..self,
+    kind: :group,
+    used: pull(stars[chosen], @center.x, @center.y, inside.sum(each => each.mass)),
+    exact: sum_of(pulls),
+    gross: pulls.sum(force => size_of(force)),
+  }
+}
+
 // The stars have to be at different places.
 pub fn visits(stars: [Star], chosen: StarId, twentieths: Int) -> List<Visit> {
   xs = stars.map(star => star.x).sorted_by(x => x)

@@ -343,6 +343,8 @@ test "the help fits the screen, and closes" {
   expect text.contains("1 2 3 4")
     and text.contains("take the advised θ")
     and text.contains("G is 1.")
+    and text.contains("s is the side of the heavy square.")
+    and text.contains("center of mass +.")
   expect screen.press("?") == plain
 }
 

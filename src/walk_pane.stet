@@ -2,6 +2,7 @@
 import extra/term_ui as ui
 import extra/tui { Style }
 import ./app { App }
+import ./help { symbols }
 import ./ledger { Tally }
 import ./numbers { percent, quantity }
 import ./vector { Vector }
@@ -11,8 +12,6 @@ import ./widgets { heading, muted, number_column, pane_width }
 const opened = Style { color: :yellow }
 const grouped = Style { color: :cyan }
 const alone = Style { color: :green }
-
-const symbols = "s is the side of the heavy square. d runs from the star @ to the center of mass +."
 
 pub fn show(edit app: App) {
   steps = app.walk().steps.size
@@ -31,23 +30,22 @@ fn explain(app: App, step: Step, added: Tally) {
       if opening.passes() {
         ui.text("It passes the test, but as one mass it would make the star pull on itself.")
       } else {
+        ui.text("There's no shortcut: as one mass it would make the star pull on itself.")
         ui.text(symbols, style: muted)
       }
     }
     :open_near(opening) => {
       show_test(step, opening)
       ui.label("Open it: too wide for its distance.", style: opened)
-      ui.text(symbols, style: muted)
+      ui.label("Shortcut not taken (force x, y, size):")
+      shortcut = app.ledger().untaken_shortcut(app.step) else panic("the step opens a square")
+      show_shortcut(shortcut, app.ledger().total)
     }
     :group(opening) => {
       show_test(step, opening)
       ui.label("Far enough: treat it as one mass.", style: grouped)
       force_heading()
-      force_row("one mass", added.used)
-      force_row("exact", added.exact)
-      force_row("error", added.error)
-      net = app.ledger().total.share(added.error)
-      ui.label("{percent(added.share(added.error))} of its pull, {percent(net)} of the net")
+      show_shortcut(added, app.ledger().total)
     }
     :alone(id) => {
       source = app.tree().stars[id]
@@ -74,6 +72,15 @@ fn show_test(step: Step, opening: OpeningTest) {
   (sign, verdict) = if opening.passes() { ("<", "passes") } else { ("≥", "fails") }
   comparison = "s/d = {numbers.ratio(opening.ratio())} {sign} θ = {opening.threshold}: {verdict}"
   ui.label(comparison, style: Style { bold: true })
+}
+
+// Shows a square's stars as one mass, beside their exact force.
+fn show_shortcut(shortcut: Tally, total: Tally) {
+  force_row("one mass", shortcut.used)
+  force_row("exact", shortcut.exact)
+  force_row("error", shortcut.error)
+  (own, net) = (shortcut.share(shortcut.error), total.share(shortcut.error))
+  ui.label("{percent(own)} of its pull, {percent(net)} of the net")
 }
 
 fn force_heading() {

@@ -1,10 +1,22 @@
 // At every step, each row of the pane is compared with what the model works out.
 import ./model { Visit, size_of }
-import ./screens { Case, Row, cases, end_key }
+import ./screens { Case, Parts, Row, cases, end_key }
 
 fn due_force(name: Str, force: Vector) -> Text {
   "{name} {quantity(force.x)} {quantity(force.y)} {quantity(size_of(force))}"
 }
+
+fn due_shortcut(group: Visit, total: model.Sum) -> List<Text> {
+  own_share = size_of(group.error()) / size_of(group.exact)
+  [
+    due_force("one mass", group.used),
+    due_force("exact", group.exact),
+    due_force("error", group.error()),
+    "{percent(own_share)} of its pull, {percent(total.share(group.error()))} of the net",
+  ]
+}
+
+const not_taken = "Shortcut not taken (force x, y, size):"
 
 fn due_explanation(case: Case, visit: Visit, total: model.Sum) -> List<Text> {
   theta = F64(case.twentieths) * 0.05
@@ -15,24 +27,19 @@ fn due_explanation(case: Case, visit: Visit, total: model.Sum) -> List<Text> {
     "s/d = {numbers.ratio(visit.ratio())} {sign} θ = {theta.to_fixed(2)}: {verdict}",
   ]
 
-  own_share = size_of(visit.error()) / size_of(visit.exact)
   match visit.kind {
     :own => tested + ["Open it: it holds the chosen star."] + [
       if passes {
         "It passes the test, but as one mass it would make the star pull on itself."
       } else {
-        symbols
+        "There's no shortcut: as one mass it would make the star pull on itself. {symbols}"
       },
     ]
-    :opened => tested + ["Open it: too wide for its distance.", symbols]
-    :group => tested + [
-      "Far enough: treat it as one mass.",
-      "force x y size",
-      due_force("one mass", visit.used),
-      due_force("exact", visit.exact),
-      due_force("error", visit.error()),
-      "{percent(own_share)} of its pull, {percent(total.share(visit.error()))} of the net",
-    ]
+    :opened => tested
+      + ["Open it: too wide for its distance.", not_taken]
+      + due_shortcut(visit.as_group(case.stars(), case.chosen), total)
+    :group =>
+      tested + ["Far enough: treat it as one mass.", "force x y size"] + due_shortcut(visit, total)
     :alone => [
       "Star {visit.members[0] + 1}, mass {quantity(case.stars()[visit.members[0]].mass)}",
       "at distance {quantity(visit.distance)}",
@@ -167,6 +174,104 @@ test "an s/d of 0.74999875 is no tie" {
   expect pane[0].words() == "Step 3 of 3"
   expect pane[2].words() == "s/d = 0.749 < θ = 0.75: passes"
   expect pane[18].words() == "So far 2 of 2 in 1 pull"
+}
+
+// Returns the rows that say what became of a square's shortcut, and give its figures.
+fn shortcut_rows(parts: Parts) -> List<Text> { parts.pane[4..9].map(row => row.words()) }
+
+test "an opened square shows the figures that it has once a higher θ makes it a group" {
+  figures: List<Text> = [
+    "one mass -9.846e-4 0.006616 0.006688",
+    "exact -9.186e-4 0.006467 0.006532",
+    "error -6.595e-5 1.489e-4 1.628e-4",
+    "2.49% of its pull, 1.43% of the net",
+  ]
+
+  var screen = screens.generated(screens.clumps)
+  shown = screen.look("2   ")
+  expect shown.pane[0].words() == "Step 4 of 59" and shown.pane[1].words().starts_with("17 stars")
+  expect shown.pane[2].words() == "s/d = 0.908 ≥ θ = 0.50: fails"
+  expect shortcut_rows(shown) == [not_taken] + figures
+  expect shown.pane[18].words() == "So far 1 of 199 in 1 pull"
+  expect shown.pane[21].words() == "error 0 0 0"
+  expect shown.header.words().ends_with("saved 81.4% error 0.77%")
+
+  raised = screen.look("+".repeat(9))
+  expect raised.pane[0].words().starts_with("Step 4 of")
+  expect raised.pane[2].words() == "s/d = 0.908 < θ = 0.95: passes"
+  expect shortcut_rows(raised) == ["force x y size"] + figures
+  expect not screen.press("").contains("not taken")
+}
+
+test "a shortcut that wasn't taken adds no error and no group" {
+  var screen = screens.loaded("2 0 1\n4 0 2\n6 0 1")
+  shown = screen.look("2  ")
+  expect shown.pane[0].words() == "Step 3 of 5"
+  expect shortcut_rows(shown) == [
+    not_taken,
+    "one mass 0.4219 0 0.4219",
+    "exact 0.5625 0 0.5625",
+    "error -0.1406 0 0.1406",
+    "25.0% of its pull, 25.0% of the net",
+  ]
+
+  finished = screen.look(end_key).pane
+  expect finished[18].words() == "So far 2 of 2 in 2 pulls"
+  expect finished[21].words() == "error 0 0 0"
+  expect screen.press("3").contains("There are no groups")
+}
+
+test "a square that no θ makes a group shows its shortcut" {
+  (raise, theta) = each((0, "0.50"), (30, "2.00"))
+  shown = screens.loaded("0 0 1\n3 0 1\n4 0 9\n8 0 1").look("2n    {"+".repeat(raise)}")
+  if raise == 0 { expect shown.pane[0].words() == "Step 5 of 7" }
+  expect shown.pane[2].words() == "s/d = 2.857 ≥ θ = {theta}: fails"
+  expect shortcut_rows(shown) == [
+    not_taken,
+    "one mass 5.102 0 5.102",
+    "exact 9.040 0 9.040",
+    "error -3.938 0 3.938",
+    "43.6% of its pull, 44.1% of the net",
+  ]
+}
+
+test "nested squares of the same stars show the same shortcut, with no share of no net force" {
+  (step, ratio) = each((2, "1.142"), (3, "0.571"))
+  shown = screens.loaded("-4 0\n-3 0\n0 0\n3 0\n4 0").look("2nn{" ".repeat(step - 1)}")
+  expect shown.pane[0].words() == "Step {step} of 9"
+  expect shown.pane[2].words() == "s/d = {ratio} ≥ θ = 0.50: fails"
+  expect shortcut_rows(shown) == [
+    not_taken,
+    "one mass -0.1633 0 0.1633",
+    "exact -0.1736 0 0.1736",
+    "error 0.01035 0 0.01035",
+    "5.96% of its pull, n/a of the net",
+  ]
+}
+
+test "the shortcut for stars at one place has no error" {
+  shown = screens.loaded("0 0\n4 4\n4 4").look("----2 ")
+  expect shown.pane[0].words() == "Step 2 of 5"
+  expect shortcut_rows(shown) == [
+    not_taken,
+    "one mass 0.04419 0.04419 0.06250",
+    "exact 0.04419 0.04419 0.06250",
+    "error 0 0 0",
+    "0% of its pull, 0% of the net",
+  ]
+}
+
+test "the shortcut is shown at θ = 0, where the top line has no error" {
+  shown = screens.loaded("0 0 2\n8 5 1\n5 8 3").look("{"-".repeat(10)}2 ")
+  expect shown.pane[0].words() == "Step 2 of 5"
+  expect shortcut_rows(shown) == [
+    not_taken,
+    "one mass 0.05806 0.07320 0.09343",
+    "exact 0.05479 0.06908 0.08817",
+    "error 0.003271 0.004124 0.005264",
+    "5.97% of its pull, 5.97% of the net",
+  ]
+  expect shown.header.words().ends_with("θ = 0.00 saved 0.0% error 0%")
 }
 
 // The longest count of each length, for up to a million stars.
