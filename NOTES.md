@@ -21,6 +21,7 @@
 - The test is s/d < θ, where s is the square's side and d runs from the chosen star to the square's center of mass. A tie opens the square, and README.md gives its margin.
 - A square that holds the chosen star is always opened, even if it passes the test, as it can once θ is above 0.7.
 - Any other square that's opened shows the shortcut that wasn't taken, at every θ. Its numbers are written as a group's are, and a share is "n/a" in the same cases.
+- Where rounding puts an opened square's center of mass on the chosen star, or so near that its force overflows, the pane gives the exact force and says that the pull as one mass can't be worked out.
 - Two stars at the very same place pull on each other with no force. Each is still counted.
 - Stage 3 ranks the chosen star's groups, by the length of the error that each adds to its force.
 - The outermost square is the smallest that holds all the stars, centered on them. If they're all at one place, its side is 1, or 1e-15 of the larger coordinate if that's more.

@@ -37,9 +37,8 @@ fn explain(app: App, step: Step, added: Tally) {
     :open_near(opening) => {
       show_test(step, opening)
       ui.label("Open it: too wide for its distance.", style: opened)
-      ui.label("Shortcut not taken (force x, y, size):")
       shortcut = app.ledger().untaken_shortcut(app.step) else panic("the step opens a square")
-      show_shortcut(shortcut, app.ledger().total)
+      show_untaken(shortcut, opening, app.ledger().total)
     }
     :group(opening) => {
       show_test(step, opening)
@@ -81,6 +80,19 @@ fn show_shortcut(shortcut: Tally, total: Tally) {
   force_row("error", shortcut.error)
   (own, net) = (shortcut.share(shortcut.error), total.share(shortcut.error))
   ui.label("{percent(own)} of its pull, {percent(net)} of the net")
+}
+
+fn show_untaken(shortcut: Tally, opening: OpeningTest, total: Tally) {
+  ui.label("Shortcut not taken (force x, y, size):")
+
+  // A square can reach right up to the star, and then rounding can put its center of mass on the
+  // star, or so near it that the force overflows. A group's is always at least half a side away.
+  if opening.distance > 0.0 and shortcut.error.length().is_finite() {
+    show_shortcut(shortcut, total)
+  } else {
+    force_row("exact", shortcut.exact)
+    ui.text("Its center of mass is too near the star to work out its pull as one mass.")
+  }
 }
 
 fn force_heading() {

@@ -1,4 +1,6 @@
 // At every step, each row of the pane is compared with what the model works out.
+import ./catalog
+import ./gravity { Star }
 import ./model { Visit, size_of }
 import ./screens { Case, Parts, Row, cases, end_key }
 
@@ -272,6 +274,45 @@ test "the shortcut is shown at θ = 0, where the top line has no error" {
     "5.97% of its pull, 5.97% of the net",
   ]
   expect shown.header.words().ends_with("θ = 0.00 saved 0.0% error 0%")
+}
+
+test "a center of mass that rounds onto the star, or all but, gives no false or infinite force" {
+  // Star 3 has nearly all the square's mass, but its center is measured from star 2.
+  (file, exact) = each(
+    ("0 0 1\n-1 0 1e-20\n-1e-17 0 1\n1 0 1", "exact -1.000e34 0 1.000e34"),
+    (
+      "0 0 1e50\n-1 0 1e-50\n-1e-50 0 1e50\n-1 1e-50 1e-50\n1 0 1",
+      "exact -1.000e200 1.000e-50 1.000e200",
+    ),
+  )
+
+  expect shortcut_rows(screens.loaded(file).look("2 ")) == [
+    not_taken,
+    exact,
+    "Its center of mass is too near the star",
+    "to work out its pull as one mass.",
+    "",
+  ]
+}
+
+type FewStars = List<Star> where 1 <= it.size <= 6
+
+test "every opened square says that its shortcut wasn't taken, with nothing cut, for any stars" (
+  others: FewStars,
+) {
+  set_time_limit(120s)
+
+  // The corners put the first dividing lines through star 1, so other squares reach right up to it.
+  var screen = screens.showing(catalog.parse("0 0 1e50\n-1e50 -1e50 1\n1e50 1e50 1") + others)
+  _ = screen.press("2{"-".repeat(10)}")
+  for at, step in copy screen.app.walk().steps {
+    // Close stars are in hundreds of nested squares, which all have the innermost one's forces.
+    if step.node.children.size == 1 { continue }
+    screen.app.go_to(at)
+    pane = screen.look("").pane
+    expect pane.all(row => not row.text().contains("…"))
+    expect (pane[4].words() == not_taken) == (step.decision is :open_near(_))
+  }
 }
 
 // The longest count of each length, for up to a million stars.
