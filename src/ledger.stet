@@ -197,8 +197,28 @@ pub fn Ledger.new(take walk: Walk) -> Ledger {
 // This takes a pull for each member, so it's worked out for one step when asked, and isn't kept.
 pub fn Ledger.untaken_shortcut(self, at: Size) -> Tally? {
   require at < @walk.steps.size
+  claim (result is not none) == (@walk.steps[at].decision is :open_near(_))
+  claim if result is some(shortcut) and @walk.steps[at].decision is :open_near(opening) {
+    as_group = Step { ..@walk.steps[at], decision: :group(opening) }
+    is_tally_of(shortcut, as_group, @walk.tree.stars[@walk.chosen], @walk.tree.stars)
+  }
+
+  // Not even in a shortcut that wasn't taken does the star pull on itself.
+  claim if result is not none { not @walk.steps[at].node.members.has(@walk.chosen) }
 
   step = @walk.steps[at]
   if step.decision is not :open_near(_) { return none }
   as_one_mass(step.node.value, @walk.star(), @walk.tree.stars)
+}
+
+// If one threshold opens a square and another makes it a group, the group adds just what was shown.
+pub proof fn group_is_untaken_shortcut(low: Ledger, opened: Size, high: Ledger, grouped: Size) {
+  require identical(low.walk.tree, high.walk.tree), low.walk.chosen == high.walk.chosen
+  require opened < low.walk.steps.size, grouped < high.walk.steps.size
+  require identical(low.walk.steps[opened].node, high.walk.steps[grouped].node)
+  require low.walk.steps[opened].decision is :open_own(_) | :open_near(_)
+  require high.walk.steps[grouped].decision is :group(_)
+  claim if low.untaken_shortcut(opened) returns shortcut {
+    shortcut is some(shown) and identical(shown, high.entries[grouped].added)
+  }
 }
