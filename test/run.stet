@@ -74,13 +74,17 @@ fn main() {
     ("4", "of 1,000 done"),
     ("t+", "θ = 0.55"),
     ("2", "Step 1 of"),
+    ("    ", "10,160 stars, s="),
+    ("", "Shortcut not taken"),
     ("4", "of 1,000 done"),
     ("b", "The budget is 0.1%"),
   ])
 
   play("{program} --stars 1000000", 60s, [
     ("", "1,000,000 stars · clumps"),
-    ("2\x1b[F", "So far 999,999 of 999,999"),
+    ("2    ", "94,994 stars, s="),
+    ("", "Shortcut not taken"),
+    ("\x1b[F", "So far 999,999 of 999,999"),
     ("----------", "999,999 pulls"),
     ("#1000000\r++4", "A sample of 1,000 of 1,000,000 stars"),
     ("", "#1000000  θ = 0.10  saved"),
