@@ -10,7 +10,7 @@ It needs a terminal of 80 by 24 or more, with a font that has braille. A larger 
 
 ## The four stages
 1. **Tree.** The scatter is cut into nested squares, a level at a time.
-2. **Walk.** Each step is one decision for the chosen star, `@`. A square of side s, whose center of mass is d away, is one mass if s/d < θ, and is opened otherwise. A group's force is shown beside the exact force from its members.
+2. **Walk.** Each step is one decision for the chosen star, `@`. A square of side s, whose center of mass is d away, is one mass if s/d < θ, and is opened otherwise. A group's force is shown beside the exact force from its members, and an opened square shows the shortcut that wasn't taken.
 3. **Threshold.** Work and error are charted for every θ from 0 to 2, above the groups that add the most error.
 4. **Survey.** Work and error are summed up for all the stars, with advice on the θ that keeps them within a budget.
 
@@ -30,6 +30,11 @@ It needs a terminal of 80 by 24 or more, with a font that has braille. A larger 
 A tie opens the square. So that rounding can't break one, an s/d that's short of θ by less than a billionth of θ counts as a tie. s/d is shown rounded down, except that one that's short of the next shown value by less than a billionth of it reads as that value.
 
 A force is m₁m₂/r², with G = 1 and no softening. An error is the length of the difference between two forces. It's given as a share of the group's own exact **pull**, and of the exact **net** force on the star. Errors point different ways, so their shares don't simply add. Work is the number of pulls that are worked out, against one for every other star. The tests of squares are counted separately.
+
+## What opening a square avoided
+A step that opens a square says "Shortcut not taken", at every θ, and shows what that shortcut would have given: the force of the square's stars as **one mass**, their **exact** force, and the **error**, each with its x, y and size. Below them is the error as a share of their exact pull and of the star's net force. If a higher θ makes the square a group, those are the group's forces. Until then they're in none of the sums, errors or counts of work.
+
+A square that holds the chosen star has no such figures. As one mass it would make the star pull on itself, so no θ makes it a group.
 
 ## The survey
 Up to 1,000 stars are all surveyed. Of N stars above that, the sample is numbers 1 + ⌊kN/1000⌋, for k from 0 to 999, and each of them still feels all the other stars. The survey runs while stage 4 is open, and shows only its count until it's whole. It covers every θ, so only other stars bring a new wait. On four cores 100,000 stars take about 8 seconds (25 on one, and 45 if they're all in very close pairs), and a million take a minute and a half.
@@ -55,7 +60,8 @@ For any stars, any chosen star and any threshold:
 - A step accepts a square as a group only if s/d is short of θ by a billionth of θ or more, and the square doesn't hold the chosen star. A step opens a square only if one of those is false. The step records the s, d and θ that decided it.
 - The walk tests every square of several stars that it reaches, and goes into each one that it opens.
 - A star alone adds its own pull, with no error. A group adds the pull of its mass from its center. Its exact force is the sum of its members' pulls, and its error is the difference. An opened square and the chosen star's own step add no force and count no star.
-- The sums so far and the totals add up just those steps' forces, errors and counts. A total always counts one star fewer than there are.
+- An opened square has a shortcut that wasn't taken just when it doesn't hold the chosen star. Its three forces are, to the last bit, those of the group that the square is at any other θ that makes it one.
+- The sums so far and the totals add up just the steps' own forces, errors and counts, and nothing of a shortcut that wasn't taken. A total always counts one star fewer than there are.
 - The list of the worst has every group once and nothing else, and no group comes just before one with a larger error.
 - The totals behind the charts are those sums at each threshold, for the current star and tree. The tree and its levels are never left over from other stars.
 - Each error and count of pulls in the survey's list is the one that stage 3 has for that star at that θ, to the last bit. The list has each surveyed star that has a net force once, and the work adds up the pulls of all the surveyed stars.
@@ -67,7 +73,7 @@ For any stars, any chosen star and any threshold:
 - **At the screen.** They're about the numbers that the panes and the map are drawn from, and not about the drawing.
 - **At one pull.** They say which pulls are added. That a pull is m₁m₂/r² toward its source is only tested.
 - **At the survey's choices.** Which stars are in the sample, the order of the list, the three budgets' values and the θ that `t` sets are only tested.
-- **At rounding.** Sums, averages and differences are those of 64-bit floats, taken in a fixed order. No proof says how far they are from the true values. So a group's error includes the rounding of its center of mass. A tie can still be broken where rounding moves s/d by more than a billionth, as it can for stars that are millions of times farther from the origin than from each other.
+- **At rounding.** Sums, averages and differences are those of 64-bit floats, taken in a fixed order. No proof says how far they are from the true values. So a group's error includes the rounding of its center of mass. So does an opened square's, where it can show in the figures once s/d is about 1e12. A tie can still be broken where rounding moves s/d by more than a billionth, as it can for stars that are millions of times farther from the origin than from each other.
 - **At a crash.** They cover the calls that return. Indexes, counts and the ranges of masses and coordinates are checked at run time.
 
 ## What's only tested
@@ -75,6 +81,7 @@ For any stars, any chosen star and any threshold:
 - The shape of the tree: that the outermost square is the smallest, that squares are halved until their stars part, which way a star on a line goes, and the counts for each level.
 - The shares of error and of work saved, and when a share is "n/a".
 - The screen. For three scatters, at every step, the panes' numbers, the charts' bars and each cell of the map are compared with that plain version. Ties and stars at one place have cases that are worked out by hand.
+- That an opened square says that its shortcut wasn't taken, and what it shows where rounding puts its center of mass on the chosen star.
 - That an error has its bar unless the pane says why not, and that the advice to raise θ is shown just when it would bring a group.
 - That small examples on a line are decided and shown as exact fractions say, ties included.
 - The survey's figures, advice, chart, list and map, against that plain version, and with cases whose answers are known. That it only runs in its own stage, and that with 100,000 stars it ends within a minute while keys answer within a second.
