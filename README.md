@@ -53,37 +53,45 @@ In a file with no header line, a comment line above the first star names the col
 Any units will do, as long as each mass, and the size of each coordinate that isn't 0, is from 1e-50 to 1e50. With 100,000 stars the slowest key takes about a third of a second. If they're all in very close pairs, it takes up to 2 seconds and 2 GB. With a million, choosing a star takes about a second, and memory reaches 1.7 GB.
 
 ## What's proved
-For any stars, any chosen star and any threshold:
-- Dividing a square never loses a star or repeats one, and each star lies within every square that lists it.
-- A square's mass is the sum of its members' masses, and its center of mass is the average of their places, weighted by mass.
-- The walk's steps count every other star exactly once, alone or in one group, and never count the chosen star.
-- A step accepts a square as a group only if s/d is short of θ by a billionth of θ or more, and the square doesn't hold the chosen star. A step opens a square only if one of those is false. The step records the s, d and θ that decided it.
+These hold for any stars, any chosen star and any θ, within the limits that follow them.
+
+**The tree**
+- Dividing a square never loses a star or repeats one, and a square's stars all lie within it.
+- A square's mass is the sum of its stars' masses, and its center of mass is the average of their places, weighted by mass.
+
+**The walk**
+- Every other star counts exactly once, alone or in one group. The chosen star never counts.
 - The walk tests every square of several stars that it reaches, and goes into each one that it opens.
-- A star alone adds its own pull, with no error. A group adds the pull of its mass from its center. Its exact force is the sum of its members' pulls, and its error is the difference. An opened square and the chosen star's own step add no force and count no star.
-- An opened square has a shortcut that wasn't taken just when it doesn't hold the chosen star. Its three forces are, to the last bit, those of the group that the square is at any other θ that makes it one.
-- The sums so far and the totals add up just the steps' own forces, errors and counts, and nothing of a shortcut that wasn't taken. A total always counts one star fewer than there are.
-- The list of the worst has every group once and nothing else, and no group comes just before one with a larger error.
-- The totals behind the charts are those sums at each threshold, for the current star and tree. The tree and its levels are never left over from other stars.
-- Each error and count of pulls in the survey's list is the one that stage 3 has for that star at that θ, to the last bit. The list has each surveyed star that has a net force once, and the work adds up the pulls of all the surveyed stars.
-- The survey has results just when all of its stars are done. They're for the current stars, and the ones that the pane is given are for the current θ.
-- The percentiles are those of the listed errors, and the count over the budget is of those errors too.
-- At the advised θ, and at every lower one, at least 99% of the surveyed stars that have a net force are within the current budget. At the next higher θ, if there is one, they aren't. There's advice just when the survey is whole and some surveyed star has a net force.
+- A square is a group just when it doesn't hold the chosen star, and s/d is short of θ by a billionth of θ or more. The step keeps the s, d and θ that decided it.
+- A star alone adds its own pull, with no error. A group adds the pull of its mass from its center. Its exact force is the sum of its stars' pulls, and its error is the difference.
+- Every opened square has a shortcut that wasn't taken, unless it holds the chosen star. If another θ makes the square a group, the group has the same three forces, to the last bit.
+- The sums so far and the totals add up the steps and nothing else. Opening a square counts as one test, and adds no force, error or pull.
+- Stage 3 lists every group once, with the largest error first. The totals behind its charts are those of the chosen star's walk at each θ.
+- The tree, the walk and the survey are never left over from other stars.
+
+**The survey**
+- There are no results until every surveyed star is done. The figures and the list are for the current θ.
+- Each surveyed star that has a net force is listed once, with the error and the pulls that stage 3 has for it, to the last bit. The work adds up the pulls of all the surveyed stars.
+- The percentiles and the count over the budget are those of the listed errors.
+- At the advised θ, and at every lower one, at least 99% of the listed stars are within the budget. At the next higher θ, if there is one, fewer than 99% are. A finished survey gives advice unless its list is empty.
 
 ### Where the proofs stop
-- **At the screen.** They're about the numbers that the panes and the map are drawn from, and not about the drawing.
+- **At the screen.** They're about the numbers behind the panes and the map, and not about how those are written or drawn.
 - **At one pull.** They say which pulls are added. That a pull is m₁m₂/r² toward its source is only tested.
-- **At the survey's choices.** Which stars are in the sample, the order of the list, the three budgets' values and the θ that `t` sets are only tested.
-- **At rounding.** Sums, averages and differences are those of 64-bit floats, taken in a fixed order. No proof says how far they are from the true values. So a group's error includes the rounding of its center of mass. So does an opened square's, where it can show in the figures once s/d is about 1e12. A tie can still be broken where rounding moves s/d by more than a billionth, as it can for stars that are millions of times farther from the origin than from each other.
-- **At a crash.** They cover the calls that return. Indexes, counts and the ranges of masses and coordinates are checked at run time.
+- **At where squares are cut.** They hold wherever the dividing lines are, and whichever side a star on one goes to. It should go north or east, but if a file has decimals, rounding can send it south or west. That changes the groups, their errors and even the advice. REVIEWS.md has an example.
+- **At the percentages.** Turning an error into a share of a force, deciding that a star has no net force, and the share of work saved are only tested. The survey's errors and its advice rest on the first two.
+- **At the survey's choices.** Which stars are surveyed is only tested, including that up to 1,000 all are, and that none is picked twice. So are the order of the list, the three budgets' values and the θ that `t` sets. Nothing is proved of the stars that a sample leaves out.
+- **At rounding.** The arithmetic is that of 64-bit floats, and no proof says how far it is from the true values. A shortcut's error includes the rounding of its center of mass, which can show for an opened square once s/d is about 1e12. For stars that are millions of times farther from the origin than from each other, rounding can also turn a tie into a group.
+- **At a crash.** They don't rule one out. Indexes, counts and the ranges of masses and coordinates are checked as the program runs. That θ = 0 meets the budget is checked each time that advice is given.
 
 ## What's only tested
 - Every step's decision, forces and sums, against a plain Barnes-Hut that's written separately, in src/model.tests. Total forces are also compared with a direct sum.
-- The shape of the tree: that the outermost square is the smallest, that squares are halved until their stars part, which way a star on a line goes, and the counts for each level.
+- The shape of the tree: that the outermost square is the smallest, that squares are halved until their stars part, and the counts for each level. Which way a star on a dividing line goes is tested with whole numbers.
 - The shares of error and of work saved, and when a share is "n/a".
 - The screen. For three scatters, at every step, the panes' numbers, the charts' bars and each cell of the map are compared with that plain version. Ties and stars at one place have cases that are worked out by hand.
 - That an opened square says that its shortcut wasn't taken, and what it shows where rounding puts its center of mass on the chosen star.
 - That an error has its bar unless the pane says why not, and that the advice to raise θ is shown just when it would bring a group.
-- That small examples on a line are decided and shown as exact fractions say, ties included.
+- That small examples in whole numbers, on a line, are decided and shown as exact fractions say, ties included.
 - The survey's figures, advice, chart, list and map, against that plain version, and with cases whose answers are known. That it only runs in its own stage, and that with 100,000 stars it ends within a minute while keys answer within a second.
 - That s/d reads as below θ just when the test passes, what each key and click does, and that no keys leave old results on the screen.
 - That the chosen star is always on the map, and that a pane cuts no number short. A count of over a million stars can be cut, and then ends in "…".
