@@ -95,6 +95,25 @@ test "2,500 stars are sampled" {
   expect screen.advice_for_each_budget() == ["0.15", "0.05", "0.45"]
 }
 
+test "the sample finds the lone stars in a file that lists one after each binary" {
+  set_time_limit(120s)
+  var lines = List<Text>()
+  for a in 0..=39_000 by 1000 {
+    for b in 0..=24_000 by 1000 {
+      lines.extend(["{a} {b}", "{a + 1} {b}", "{a + 500} {b + 500}"])
+    }
+  }
+
+  moved = each(0, 1, 2)
+  file = (lines[moved..] + lines[..moved]).join("\n")
+  pane = surveyed(file).lines_after("")
+  expect pane[0] == "A sample of 1,000 of 3,000 stars"
+  expect pane[5].strip_suffix(" stars are over the budget of 1%")?.to_int() is some(over)
+    and 230 <= over <= 340
+  expect pane[6].starts_with("Advice: θ = 0.20") or pane[6].starts_with("Advice: θ = 0.25")
+  if moved == 0 { expect surveyed(file).lines_after("") == pane }
+}
+
 test "t takes the advice, and b goes round the budgets without changing θ" {
   var screen = generated(clumps)
   _ = screen.press_and_wait("4")
