@@ -91,6 +91,28 @@ test "a thousand stars are all surveyed, and more are sampled evenly" {
   expect numbers[..5] == first_numbers and numbers.last() == last_number
 }
 
+type SampledCount = Int where 1000 < it <= 10_000
+
+test "each kind of star has its share of the sample, in whatever order the kinds repeat" (
+  count: SampledCount,
+) {
+  sample = List.filled_by(1000, at => star_at(at, count))
+
+  // The kinds take turns, each with a run of lines.
+  for run in [1, 2, 5, count / 20] {
+    for kinds in 2..=20 {
+      var listed = List.filled(kinds, 0), picked = List.filled(kinds, 0)
+      for star in 0..count { listed[star / run % kinds] += 1 }
+      for star in sample { picked[star / run % kinds] += 1 }
+      for kind in 0..kinds {
+        // Chance would put a count out by about its square root.
+        due = 1000.0 * F64(listed[kind]) / F64(count)
+        expect F64(picked[kind]).is_near(due, 5.0 * due.sqrt())
+      }
+    }
+  }
+}
+
 test "stars that mirror each other are listed by number, however their errors round" {
   lattice = samples.at(List.filled_by(16, at => (F64(at % 4), F64(at / 4))))
   list = results_for(lattice)[12].list
