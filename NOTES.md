@@ -16,6 +16,7 @@
 10. The survey's results are for the stars, θ and budget on the screen, and never come from an unfinished survey.
 11. If raising θ makes an opened square a group, the group's three forces are the ones that were shown when it was opened.
 12. A shortcut that wasn't taken adds nothing to any force, error or count of work.
+13. No star is surveyed twice, the same stars always get the same sample, and no repeating order of lines hides a kind of star from it.
 
 ## Other rules
 - The test is s/d < θ, where s is the square's side and d runs from the chosen star to the square's center of mass. A tie opens the square, and README.md gives its margin.

@@ -37,7 +37,11 @@ A step that opens a square says "Shortcut not taken", at every θ, and shows wha
 A square that holds the chosen star has no such figures. As one mass it would make the star pull on itself, so no θ makes it a group.
 
 ## The survey
-Up to 1,000 stars are all surveyed. Of N stars above that, the sample is numbers 1 + ⌊kN/1000⌋, for k from 0 to 999, and each of them still feels all the other stars. The survey runs while stage 4 is open, and shows only its count until it's whole. It covers every θ, so only other stars bring a new wait. On four cores 100,000 stars take about 8 seconds (25 on one, and 45 if they're all in very close pairs), and a million take a minute and a half.
+Up to 1,000 stars are all surveyed. Above that, 1,000 are picked as if by chance, and each of them still feels all the other stars. **Rare stars can still be missed:** a sample has none of a kind that's one star in a thousand about a third of the time.
+
+The sample depends only on the number of stars. Start with r = 1, and take the stars in order. For each, replace r by 48,271 r mod 2,147,483,647. Pick the star if r mod L is less than the number still to be picked, where L counts this star and those after it. Of 2,500 stars, that picks numbers 1, 5, 7, 16, 17 and so on.
+
+The survey runs while stage 4 is open, and shows only its count until it's whole. It covers every θ, so only other stars bring a new wait. On four cores 100,000 stars take about 8 seconds (25 on one, and 45 if they're all in very close pairs), and a million take a minute and a half.
 
 - **The figures** are for the current θ. Each error is a share of that star's own net force. Of n errors, the pth percentile is the ⌈pn/100⌉th smallest, and the median is the 50th. A star with no net force counts in the work, but isn't among the errors or in the list.
 - **The budget** goes round 1%, 0.1% and 10%. An error is over it if it's larger before rounding for display. It has no margin for ties, so an error that equals it on paper may count as over it.

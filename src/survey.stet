@@ -14,25 +14,36 @@ const max_surveyed = 1000
 // A Survey is copied for each key, so its large parts are Frozen.
 pub type Survey {
   pub readonly tree: Frozen<Tree>,
+  // The stars to survey, in the order of their numbers.
+  sample: Frozen<List<StarId>>,
   // Each finished star's totals, indexed by twentieths.
   sweeps: List<Frozen<List<Tally>>> = [],
   // These are indexed by twentieths too, and are none until every star is finished.
   pub readonly results: Frozen<List<Findings>>? = none,
 }
+  claim is_sample_of(@sample.value, @tree.stars.size)
+
   // Each star's totals are those of its own walks in this tree.
-  claim @sweeps.size <= min(@tree.stars.size, max_surveyed)
-  claim every at, totals in @sweeps {
-    is_sweep_of(totals.value, @tree.value, star_at(at, @tree.stars.size))
-  }
+  claim @sweeps.size <= @sample.value.size
+  claim every at, totals in @sweeps { is_sweep_of(totals.value, @tree.value, @sample.value[at]) }
 
   // There are results just when the survey is whole, and each threshold's are from all of its
   // stars.
   claim (@results is not none) == (@sweeps.size == min(@tree.stars.size, max_surveyed))
   claim if @results is some(results) {
     results.value.size == walk.max_twentieths + 1 and every twentieths, found in results.value {
-      found.is_from(readings_of(@sweeps, @tree.stars.size, twentieths))
+      found.is_from(readings_of(@sweeps, @sample.value, twentieths))
     }
   }
+
+// It has a thousand of the `count` stars, or all if there are fewer, and none of them twice.
+spec fn is_sample_of(sample: [StarId], count: Size) -> Bool {
+  sample.size == min(count, max_surveyed)
+    and (every star in sample { star < count })
+    and every at in 0..sample.size {
+      every later in at + 1..sample.size { sample[at] < sample[later] }
+    }
+}
 
 spec fn is_sweep_of(totals: [Tally], tree: Tree, star: StarId) -> Bool {
   totals.size == walk.max_twentieths + 1 and every twentieths, total in totals {
@@ -40,11 +51,9 @@ spec fn is_sweep_of(totals: [Tally], tree: Tree, star: StarId) -> Bool {
   }
 }
 
-spec fn readings_of(sweeps: [Frozen<List<Tally>>], count: Size, twentieths: Int) -> [Reading] {
-  range_list(0, min(sweeps.size, max_surveyed)).map(at => Reading {
-    star: star_at(at, count),
-    total: sweeps[at].value.get(twentieths) else Tally {},
-  })
+spec fn readings_of(sweeps: [Frozen<List<Tally>>], sample: [StarId], twentieths: Int) -> [Reading] {
+  range_list(0, min(sweeps.size, sample.size))
+    .map(at => Reading { star: sample[at], total: sweeps[at].value.get(twentieths) else Tally {} })
 }
 
 // A listed star's error and pulls are the ones that stage 3 shows for it at that threshold.
@@ -57,7 +66,7 @@ pub proof fn listing_matches_ledger(survey: Survey, results: [Findings], row: Si
     and listing.pulls == shown.total.groups + shown.total.singles
 
   twentieths = shown.walk.threshold.twentieths
-  readings = readings_of(survey.sweeps, survey.tree.stars.size, twentieths)
+  readings = readings_of(survey.sweeps, survey.sample.value, twentieths)
   findings.listing_has_reading(results[twentieths], readings, row)
   prove every reading in readings {
     if reading.star == shown.walk.chosen { identical(reading.total, shown.total) }
@@ -66,7 +75,9 @@ pub proof fn listing_matches_ledger(survey: Survey, results: [Findings], row: Si
   }
 }
 
-pub fn Survey.new(take tree: Frozen<Tree>) -> Survey { Survey { tree } }
+pub fn Survey.new(take tree: Frozen<Tree>) -> Survey {
+  Survey { sample: Frozen.of(pick_sample(tree.stars.size)), tree }
+}
 
 pub fn Survey.size(self) -> Size { min(@tree.stars.size, max_surveyed) }
 
@@ -74,9 +85,26 @@ pub fn Survey.done(self) -> Size { @sweeps.size }
 
 pub fn Survey.is_whole(self) -> Bool { @done() == @size() }
 
-// Returns the surveyed star at this position, out of `count` stars in all.
-fn star_at(position: Size, count: Size) -> StarId {
-  if count <= max_surveyed { position } else { position * count / max_surveyed }
+// Gives each star the same chance, wherever it is in the list. The draws are Park and Miller's
+// "minimal standard", which is short enough for README.md to give in full.
+fn pick_sample(count: Size) -> List<StarId> {
+  claim is_sample_of(result, count)
+
+  var sample = List<StarId>(), draw = 1
+  for star in 0..count {
+    invariant draw >= 0
+    invariant sample.size <= min(star, max_surveyed)
+    invariant sample.size + count - star >= min(count, max_surveyed)
+    invariant every picked in sample { picked < star }
+    invariant every at in 0..sample.size {
+      every later in at + 1..sample.size { sample[at] < sample[later] }
+    }
+
+    draw = draw * 48_271 % 2_147_483_647
+    if draw % (count - star) < max_surveyed - sample.size { sample.push(star) }
+  }
+
+  sample
 }
 
 // Surveys up to `batch` more stars.
@@ -85,23 +113,23 @@ pub fn Survey.advance(edit self, batch: Size) {
 
   if @is_whole() { return }
   (tree, done, size) = (@tree, @done(), @size())
-  next = List.filled_by(min(batch, size - done), at => star_at(done + at, tree.stars.size))
+  next = @sample.value[done..min(done + batch, size)]
 
   // A loop from std/parallel would keep to one core, since term_ui isolates each event.
   more = cores.map(next, star => sweep.totals(tree, star))
   for totals in take more { @sweeps.push(Frozen.of(totals)) }
   if @sweeps.size == size {
     @results = Frozen.of(List.filled_by(walk.max_twentieths + 1, twentieths => {
-      Findings.new(readings_at(@sweeps, tree.stars.size, twentieths))
+      Findings.new(readings_at(@sweeps, @sample.value, twentieths))
     }))
   }
 }
 
-fn readings_at(sweeps: [Frozen<List<Tally>>], count: Size, twentieths: Size) -> List<Reading> {
-  require sweeps.size <= max_surveyed
-  claim identical(result, readings_of(sweeps, count, twentieths))
+fn readings_at(sweeps: [Frozen<List<Tally>>], sample: [StarId], twentieths: Size) -> List<Reading> {
+  require sweeps.size <= sample.size
+  claim identical(result, readings_of(sweeps, sample, twentieths))
 
   List.filled_by(sweeps.size, at => {
-    Reading { star: star_at(at, count), total: sweeps[at].value[twentieths] }
+    Reading { star: sample[at], total: sweeps[at].value[twentieths] }
   })
 }

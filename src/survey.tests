@@ -77,12 +77,12 @@ test "the figures and the advice are the model's" {
   }
 }
 
-test "a thousand stars are all surveyed, and more are sampled evenly" {
+test "a thousand stars are all surveyed, and more are sampled by README.md's rule" {
   set_time_limit(120s)
   (count, first_numbers, last_number) = each(
     (1000, [1, 2, 3, 4, 5], 1000),
-    (1001, [1, 2, 3, 4, 5], 1000),
-    (2500, [1, 3, 6, 8, 11], 2498),
+    (1001, [1, 2, 3, 4, 5], 1001),
+    (2500, [1, 5, 7, 16, 17], 2500),
   )
 
   findings = results_for(samples.powers(count))[10]
@@ -96,7 +96,7 @@ type SampledCount = Int where 1000 < it <= 10_000
 test "each kind of star has its share of the sample, in whatever order the kinds repeat" (
   count: SampledCount,
 ) {
-  sample = List.filled_by(1000, at => star_at(at, count))
+  sample = pick_sample(count)
 
   // The kinds take turns, each with a run of lines.
   for run in [1, 2, 5, count / 20] {
