@@ -65,6 +65,16 @@ test "a star with no net force counts in the work, and not among the errors" {
   expect lines.has("Error: median 0%, worst 25.0%") and lines.has("99th percentile: 25.0%")
 }
 
+test "a grid has the same figures and advice in tenths as in whole numbers" {
+  prefix = each("", "0.")
+  var screen = surveyed(List.filled_by(81, at => "{prefix}{at / 9} {prefix}{at % 9}").join("\n"))
+  lines = screen.lines_after("")
+  expect screen.look("").header.words().ends_with("error 0.84%")
+  expect lines.has("Work: 2,991 pulls, not 6,480") and lines.has("Error: median 1.79%, worst 11.4%")
+  expect lines.has("60 stars are over the budget of 1%") and lines.has("1 star has no net force")
+  expect lines.any(line => line.starts_with("Advice: θ = 0.20"))
+}
+
 test "the 99th percentile can fall as θ grows" {
   var screen = surveyed(case_4)
   expect screen.lines_after("---").has("99th percentile: 0.074%")

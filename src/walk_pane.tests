@@ -145,6 +145,19 @@ test "a tie reads as failing, and opens the square" {
   ]
 }
 
+test "a star that's on a dividing line in decimals goes north, and one just short of it doesn't" {
+  var screen = screens.loaded("0 0\n1 0.1\n1 0.2")
+  expect screen.press("").contains("Level 0 of 4")
+  shown = screen.look("2 ")
+  expect shown.pane[0].words() == "Step 2 of 3" and shown.pane[1].words().starts_with("2 stars")
+  expect shown.pane[2].words() == "s/d = 0.494 < θ = 0.50: passes"
+  expect shown.header.words().ends_with("saved 50.0% error 0.36%")
+
+  south = screens.loaded("0 0\n1 0.0999\n1 0.2").look("2")
+  expect south.pane[0].words() == "Step 1 of 4"
+  expect south.header.words().ends_with("saved 0.0% error 0%")
+}
+
 test "a huge s/d keeps its power of ten in the list of steps" {
   // An asteroid moves the center of mass 6.205e-9 from the Sun.
   pane = screens.loaded("0 0 2e30\n1.7e11 0 7.3e10").look("2").pane
