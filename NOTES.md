@@ -26,7 +26,7 @@
 - Two stars at the very same place pull on each other with no force. Each is still counted.
 - Stage 3 ranks the chosen star's groups, by the length of the error that each adds to its force.
 - The outermost square is the smallest that holds all the stars, centered on them. If they're all at one place, its side is 1, or 1e-15 of the larger coordinate if that's more.
-- A star on a dividing line belongs to the east or the north of it. The walk goes depth first: northwest, northeast, southwest, southeast.
+- A star on a dividing line belongs to the east or the north of it, and README.md gives its margin. The walk goes depth first: northwest, northeast, southwest, southeast.
 - A square with one star isn't tested, and an empty one isn't a step.
 - Stars at one place, or too close for a 64-bit float to divide their square, share a last square. It's tested like any other, and if it's opened they count one by one.
 - From 1,000 up, s/d is rounded to the nearest value whose digits fit. The share of work saved is rounded down.

@@ -29,6 +29,8 @@ It needs a terminal of 80 by 24 or more, with a font that has braille. A larger 
 
 A tie opens the square. So that rounding can't break one, an s/d that's short of θ by less than a billionth of θ counts as a tie. s/d is shown rounded down, except that one that's short of the next shown value by less than a billionth of it reads as that value.
 
+A star on a dividing line goes east or north. Decimals can't be held exactly, so one that's short of a line by less than 1e-14 of the outermost square's side counts as on it, and the line moves to meet it. From level 30 down, the margin is 1e-5 of the divided square's own side, and rounding can outgrow it.
+
 A force is m₁m₂/r², with G = 1 and no softening. An error is the length of the difference between two forces. It's given as a share of the group's own exact **pull**, and of the exact **net** force on the star. Errors point different ways, so their shares don't simply add. Work is the number of pulls that are worked out, against one for every other star. The tests of squares are counted separately.
 
 ## What opening a square avoided
@@ -74,6 +76,7 @@ These hold for any stars, any chosen star and any θ, within the limits that fol
 - The tree, the walk and the survey are never left over from other stars.
 
 **The survey**
+- Up to 1,000 stars are all surveyed. Of more, just 1,000 are. No star is picked twice.
 - There are no results until every surveyed star is done. The figures and the list are for the current θ.
 - Each surveyed star that has a net force is listed once, with the error and the pulls that stage 3 has for it, to the last bit. The work adds up the pulls of all the surveyed stars.
 - The percentiles and the count over the budget are those of the listed errors.
@@ -82,15 +85,15 @@ These hold for any stars, any chosen star and any θ, within the limits that fol
 ### Where the proofs stop
 - **At the screen.** They're about the numbers behind the panes and the map, and not about how those are written or drawn.
 - **At one pull.** They say which pulls are added. That a pull is m₁m₂/r² toward its source is only tested.
-- **At where squares are cut.** They hold wherever the dividing lines are, and whichever side a star on one goes to. It should go north or east, but if a file has decimals, rounding can send it south or west. That changes the groups, their errors and even the advice. REVIEWS.md has an example.
+- **At where squares are cut.** They hold wherever the dividing lines are, and whichever side a star on one goes to. That it goes east or north is only tested.
 - **At the percentages.** Turning an error into a share of a force, deciding that a star has no net force, and the share of work saved are only tested. The survey's errors and its advice rest on the first two.
-- **At the survey's choices.** Which stars are surveyed is only tested, including that up to 1,000 all are, and that none is picked twice. So are the order of the list, the three budgets' values and the θ that `t` sets. Nothing is proved of the stars that a sample leaves out.
+- **At the survey's choices.** That the sample follows its rule, and gives each kind of star its share, is only tested. So are the order of the list, the three budgets' values and the θ that `t` sets. Nothing is proved of the stars that a sample leaves out.
 - **At rounding.** The arithmetic is that of 64-bit floats, and no proof says how far it is from the true values. A shortcut's error includes the rounding of its center of mass, which can show for an opened square once s/d is about 1e12. For stars that are millions of times farther from the origin than from each other, rounding can also turn a tie into a group.
 - **At a crash.** They don't rule one out. Indexes, counts and the ranges of masses and coordinates are checked as the program runs. That θ = 0 meets the budget is checked each time that advice is given.
 
 ## What's only tested
 - Every step's decision, forces and sums, against a plain Barnes-Hut that's written separately, in src/model.tests. Total forces are also compared with a direct sum.
-- The shape of the tree: that the outermost square is the smallest, that squares are halved until their stars part, and the counts for each level. Which way a star on a dividing line goes is tested with whole numbers.
+- The shape of the tree: that the outermost square is the smallest, that squares are halved until their stars part, and the counts for each level. Which way a star on a dividing line goes is tested with whole numbers and with decimals, down to level 30.
 - The shares of error and of work saved, and when a share is "n/a".
 - The screen. For three scatters, at every step, the panes' numbers, the charts' bars and each cell of the map are compared with that plain version. Ties and stars at one place have cases that are worked out by hand.
 - That an opened square says that its shortcut wasn't taken, and what it shows where rounding puts its center of mass on the chosen star.

@@ -51,6 +51,6 @@ test "the camera stays inside the field, and backs off to take in a square" {
   whole = Camera.on(corner, field, 0)
   expect (whole.middle(), whole.span, whole.zoom) == (field.middle(), 16.0, 0)
   expect Camera.on(corner, field, 2).middle() == Vector { x: 2.0, y: 14.0 }
-  expect Camera.framing(corner, field.quarter(:northwest), field, 5).zoom == 1
-  expect Camera.framing(corner, field.quarter(:southeast), field, 5).zoom == 0
+  expect Camera.framing(corner, field.quarter(:northwest, field.middle()), field, 5).zoom == 1
+  expect Camera.framing(corner, field.quarter(:southeast, field.middle()), field, 5).zoom == 0
 }

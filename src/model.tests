@@ -7,6 +7,9 @@ pub type Kind = own | opened | group | alone | itself
 
 pub data Area { middle: Vector, side: F64, depth: Size }
 
+// A star that's short of a dividing line by less than this is on it.
+fn Area.margin(self) -> F64 { @side * min(1e-14 * 2.0.powi(@depth), 1e-5) }
+
 // A step of the walk. Its forces are zero unless it's a group or a star alone.
 pub data Visit {
   kind: Kind,
@@ -120,7 +123,8 @@ fn visits_in(
 
       quarter = Area { middle, side: area.side / 2.0, depth: area.depth + 1 }
       within = members.filter(id => {
-        (stars[id].x >= area.middle.x) == is_east and (stars[id].y >= area.middle.y) == is_north
+        (stars[id].x > area.middle.x - area.margin()) == is_east
+          and (stars[id].y > area.middle.y - area.margin()) == is_north
       })
 
       found.append(visits_in(quarter, within, stars, chosen, theta))

@@ -12,7 +12,7 @@ test "lines join up, and stars go where they belong with north at the top" {
   lines = picture(0, plot => {
     plot.outline(field)
     plot.divide(field)
-    plot.emphasize(field.quarter(:southeast))
+    plot.emphasize(field.quarter(:southeast, field.middle()))
     plot.dot(Vector { x: 0.9, y: 3.4 }, :white)
     plot.dot(Vector { x: 1.1, y: 2.6 }, :white)
     plot.mark(Vector { x: 3.0, y: 1.0 }, '@', :white)

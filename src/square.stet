@@ -1,4 +1,5 @@
 // The squares that the plane is divided into.
+import ./gravity { Star, StarId }
 import ./vector { Vector }
 
 // A square is kept as its edges, so that its quarters meet exactly however the numbers round.
@@ -53,22 +54,46 @@ pub fn Square.can_divide(self) -> Bool {
   @left < middle.x < @right and @bottom < middle.y < @top
 }
 
-// A point on a dividing line goes to the east or the north of it.
-pub fn Square.quadrant_of(self, point: Vector) -> Quadrant {
+// Rounding can leave a star that's on a dividing line short of it, by under this share of the
+// outermost square's side.
+const line_margin = 1e-14
+
+// In the smallest squares the margin is this share of their own side, so that they're still halved.
+const max_line_margin = 1e-5
+
+// Returns where the dividing lines cross, for these members of a square inside `field`. That's the
+// middle, unless a star is just short of a line. Then the line moves onto it, so that the star goes
+// east or north, and is still inside its quarter.
+pub fn Square.crossing(self, field: Square, stars: [Star], members: [StarId]) -> Vector {
+  require @can_divide()
+  claim result.x <= @middle().x and result.y <= @middle().y
+
   middle = @middle()
-  if point.y >= middle.y {
-    if point.x >= middle.x { :northeast } else { :northwest }
+  margin = min(line_margin * field.side(), max_line_margin * @side())
+  var crossing = middle
+  for id in members {
+    star = stars[id]
+    if middle.x - star.x < margin { crossing.x = min(crossing.x, star.x) }
+    if middle.y - star.y < margin { crossing.y = min(crossing.y, star.y) }
+  }
+
+  crossing
+}
+
+// A point on a dividing line goes to the east or the north of it.
+pub fn quadrant_of(point: Vector, crossing: Vector) -> Quadrant {
+  if point.y >= crossing.y {
+    if point.x >= crossing.x { :northeast } else { :northwest }
   } else {
-    if point.x >= middle.x { :southeast } else { :southwest }
+    if point.x >= crossing.x { :southeast } else { :southwest }
   }
 }
 
-pub fn Square.quarter(self, quadrant: Quadrant) -> Square {
-  middle = @middle()
+pub fn Square.quarter(self, quadrant: Quadrant, crossing: Vector) -> Square {
   match quadrant {
-    :northwest => Square { ..self, right: middle.x, bottom: middle.y }
-    :northeast => Square { ..self, left: middle.x, bottom: middle.y }
-    :southwest => Square { ..self, right: middle.x, top: middle.y }
-    :southeast => Square { ..self, left: middle.x, top: middle.y }
+    :northwest => Square { ..self, right: crossing.x, bottom: crossing.y }
+    :northeast => Square { ..self, left: crossing.x, bottom: crossing.y }
+    :southwest => Square { ..self, right: crossing.x, top: crossing.y }
+    :southeast => Square { ..self, left: crossing.x, top: crossing.y }
   }
 }

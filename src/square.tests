@@ -1,4 +1,3 @@
-import ./gravity { Star }
 import ./samples
 
 test "the outermost square is the smallest around the stars, and centered" (

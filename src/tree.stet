@@ -1,6 +1,6 @@
 // The Barnes-Hut tree: a square around all the stars, quartered until each star has its own.
 import ./gravity { PointMass, Star, StarId, Stars }
-import ./square { Quadrant, Square }
+import ./square { Quadrant, Square, quadrant_of }
 
 // A square that has stars in it. A leaf has several only if no division could part them.
 pub type Node {
@@ -35,23 +35,41 @@ spec fn surrounds(square: Square, stars: [Star], members: [StarId]) -> Bool {
 pub fn Tree.new(take stars: Stars) -> Tree {
   claim identical(result.stars, stars)
 
-  square = Square.around(stars.map(star => star.position()))
+  field = Square.around(stars.map(star => star.position()))
   everyone: List<StarId> = List.filled_by(stars.size, id => id)
-  root = Frozen.of(build(stars, square, 0, everyone))
+  root = Frozen.of(build(stars, field, field, 0, everyone))
   Tree { stars, root }
 }
 
-fn build(stars: [Star], square: Square, depth: Size, take members: List<StarId>) -> Node {
+// `field` is the outermost square.
+fn build(
+  stars: [Star],
+  field: Square,
+  square: Square,
+  depth: Size,
+  take members: List<StarId>,
+) -> Node {
   proved require surrounds(square, stars, members)
   claim result.members == members
   claim is_true_to(result, stars)
 
   var children = List<Frozen<Node>>()
   if square.can_divide() and not share_one_place(stars, members) {
-    for quadrant in Quadrant.all {
-      inside = members.filter(id => square.quadrant_of(stars[id].position()) == quadrant)
+    crossing = square.crossing(field, stars, members)
+    for at, quadrant in Quadrant.all {
+      invariant every id: StarId {
+        children.sum(child => child.members.count_of(id))
+          == if id < stars.size and Int(quadrant_of(stars[id].position(), crossing)) < at {
+            members.count_of(id)
+          } else {
+            0
+          }
+      }
+
+      inside = members.filter(id => quadrant_of(stars[id].position(), crossing) == quadrant)
       if not inside.is_empty() {
-        children.push(Frozen.of(build(stars, square.quarter(quadrant), depth + 1, inside)))
+        quarter = square.quarter(quadrant, crossing)
+        children.push(Frozen.of(build(stars, field, quarter, depth + 1, inside)))
       }
     }
   }

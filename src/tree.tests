@@ -54,6 +54,24 @@ test "quarters come in reading order, and a star on the lines goes northeast" {
   expect tree.root.children.map(child => child.members) == [[3], [2], [1], [0]]
 }
 
+test "a star is on a line within 1e-14 of the outermost side, or 1e-5 of a tiny square's" {
+  // Stars 0 and 1 are in opposite quarters of a square with this side.
+  (side, margin) = each((1.0, 1e-14), (0.5.powi(10), 1e-14), (0.5.powi(60), 1e-5 * 0.5.powi(60)))
+  (short, is_on_line) = each((0.9 * margin, true), (1.1 * margin, false))
+  near = side / 2.0 - short
+  stars = samples.at([(0.0, 0.0), (0.75 * side, 0.75 * side), (near, near), (1.0, 1.0)])
+  tree = Tree.new(stars)
+  check_node(stars, tree.root.value)
+  var is_northeast = false
+  tree.root.each_down_to(Size.largest(), node => {
+    if node.members.has(1) and node.members.has(2) and not node.members.has(0) {
+      is_northeast = true
+    }
+  })
+
+  expect is_northeast == is_on_line
+}
+
 test "the closest pair in the widest field is divided as far as numbers allow" {
   stars = samples.at([(1e-50, 1e-50), (1e-50.nextafter(1.0), 1e-50), (1e50, 1e50)])
   check_node(stars, Tree.new(stars).root.value)

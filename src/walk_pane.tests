@@ -290,12 +290,14 @@ test "the shortcut is shown at θ = 0, where the top line has no error" {
 }
 
 test "a center of mass that rounds onto the star, or all but, gives no false or infinite force" {
-  // Star 3 has nearly all the square's mass, but its center is measured from star 2.
+  // Star 3 has nearly all the square's mass, but its center is measured from star 2. Stars 1
+  // and 3 are 2e-17 apart, on either side of the edge of the first dividing line's margin.
+  (first, third) = ("-1.9984014443252818e-14 0", "-2.0004014443252818e-14 0")
   (file, exact) = each(
-    ("0 0 1\n-1 0 1e-20\n-1e-17 0 1\n1 0 1", "exact -1.000e34 0 1.000e34"),
+    ("{first} 1\n-1 0 1e-20\n{third} 1\n1 0 1", "exact -2.500e33 0 2.500e33"),
     (
-      "0 0 1e50\n-1 0 1e-50\n-1e-50 0 1e50\n-1 1e-50 1e-50\n1 0 1",
-      "exact -1.000e200 1.000e-50 1.000e200",
+      "{first} 1e50\n-1 0 1e-50\n{third} 1e50\n-1 1e-50 1e-50\n1 0 1",
+      "exact -2.500e133 1.000e-50 2.500e133",
     ),
   )
 
