@@ -75,6 +75,25 @@ test "a grid has the same figures and advice in tenths as in whole numbers" {
   expect lines.any(line => line.starts_with("Advice: θ = 0.20"))
 }
 
+// Returns five stars that mirror each other around this many units and a tenth.
+fn mirrored(middle: Int) -> Text {
+  [-3, -2, 1, 4, 5].map(tenths => "{(F64(middle) + F64(tenths) / 10.0).to_fixed(1)} 0").join("\n")
+}
+
+test "a star between mirrored ones has no net force, near the origin or far from it" {
+  var screen = surveyed(mirrored(each(0, 8000, 26_000)))
+  lines = screen.lines_after("#3\r")
+  expect screen.look("").header.words().ends_with("saved 25.0% error n/a")
+  expect lines.has("Work: 15 pulls, not 20") and lines.has("Error: median 0.043%, worst 0.10%")
+  expect lines.has("1 star has no net force")
+  expect lines.any(line => line.starts_with("Advice: θ = 0.60"))
+}
+
+test "a small net force far from the origin is still a force" {
+  var screen = screens.loaded(mirrored(26_000).replace("26000.5", "26000.501"))
+  expect screen.look("#3\r").header.words().ends_with("error 3323%")
+}
+
 test "the 99th percentile can fall as θ grows" {
   var screen = surveyed(case_4)
   expect screen.lines_after("---").has("99th percentile: 0.074%")

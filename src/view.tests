@@ -268,6 +268,15 @@ test "a lone place is on the map, however far out it is" {
   expect map_of(text).contains("@") and not text.contains("s=0,")
 }
 
+test "stars that are far out along one axis have the tree and the map that they have at 0" {
+  var far = loaded("1e20 0\n1e20 1\n1e20 3"), near = loaded("0 0\n0 1\n0 3")
+  expect far.press("").contains("Level 0 of 2")
+  for keys in [end_key, "2#3\r+++", end_key] { expect far.press(keys) == near.press(keys) }
+  text = far.press("")
+  expect text.contains("s/d = 0.600 < θ = 0.65: passes") and text.contains("error 11.4%")
+  expect loaded("1e20 5\n1e20 5").press("").contains("2 stars")
+}
+
 test "the chosen star is on the map, though no float lies between it and the other" {
   expect map_of(loaded("0.9999999999999999 0\n1 0").press("")).contains("@")
 }
