@@ -1,5 +1,5 @@
-// The same stars get the same walks in any units. Each file is compared with one in small whole
-// numbers, which floats hold exactly.
+// The same stars get the same walks with any origin and in any units. Each file is compared with
+// one in small whole numbers, which floats hold exactly.
 import ./ledger { Ledger }
 import ./samples { GridStar }
 import ./screens
@@ -9,17 +9,24 @@ import ./walk { Threshold, Walk }
 type Digits = Int where 1 <= it <= 999
 type Power = Int where -30 <= it <= 30
 
-// A whole number n is written as n × unit × 10^power.
-data Frame { unit: Digits, power: Power }
+// An offset is under 1e14, which leaves every coordinate within 15 digits.
+data Offset { digits: i16, zeros: Zeros }
+type Zeros = Int where 0 <= it <= 9
 
-const plain = Frame { unit: 1, power: 0 }
+// A whole number n is written as (offset + n × unit) × 10^power.
+data Frame { x: Offset, y: Offset, unit: Digits, power: Power }
+
+const no_offset = Offset { digits: 0, zeros: 0 }
+const plain = Frame { x: no_offset, y: no_offset, unit: 1, power: 0 }
+
+fn Frame.write(self, offset: Offset, n: Int) -> Text {
+  "{Int(offset.digits) * 10.pow(offset.zeros) + n * @unit}e{@power}"
+}
 
 data Place { x: Int, y: Int, mass: Int = 1 }
 
 fn Frame.load(self, places: [Place]) -> Frozen<Tree> {
-  lines = places.map(place => {
-    "{place.x * @unit}e{@power} {place.y * @unit}e{@power} {place.mass}"
-  })
+  lines = places.map(place => { "{@write(@x, place.x)} {@write(@y, place.y)} {place.mass}" })
 
   screens.loaded(lines.join("\n")).app.walk().tree
 }
@@ -54,6 +61,21 @@ test "stars that tie, coincide and lie on lines have the same walks in any frame
   threshold: Threshold,
 ) {
   expect_same_walks(grid.map(star => place_of(star)), frame, threshold)
+}
+
+type FewStars = List<GridStar> where 1 <= it.size <= 6
+
+test "a star between mirrored ones has no net force in any frame" (
+  half: FewStars,
+  frame: Frame,
+  threshold: Threshold,
+) {
+  one_side = half.map(star => place_of(star))
+  other_side = one_side.map(place => Place { ..place, x: -place.x, y: -place.y })
+  places = [Place { x: 0, y: 0 }] + one_side + other_side
+  total = Ledger.new(Walk.new(frame.load(places), 0, threshold)).total
+  expect total.share(total.error) is none
+  expect_same_walks(places, frame, threshold)
 }
 
 fn squares_of(tree: Tree) -> List<Text> {
