@@ -17,6 +17,7 @@
 11. If raising θ makes an opened square a group, the group's three forces are the ones that were shown when it was opened.
 12. A shortcut that wasn't taken adds nothing to any force, error or count of work.
 13. No star is surveyed twice, the same stars always get the same sample, and no repeating order of lines hides a kind of star from it.
+14. Within README.md's limits, a walk's decisions and its "n/a" don't depend on the origin or the units.
 
 ## Other rules
 - The test is s/d < θ, where s is the square's side and d runs from the chosen star to the square's center of mass. A tie opens the square, and README.md gives its margin.
@@ -25,7 +26,7 @@
 - Where rounding puts an opened square's center of mass on the chosen star, or so near that its force overflows, the pane gives the exact force and says that the pull as one mass can't be worked out.
 - Two stars at the very same place pull on each other with no force. Each is still counted.
 - Stage 3 ranks the chosen star's groups, by the length of the error that each adds to its force.
-- The outermost square is the smallest that holds all the stars, centered on them. If they're all at one place, its side is 1, or 1e-15 of the larger coordinate if that's more.
+- The outermost square is the smallest that holds all the stars, centered on them. If they're all at one place, its side is 1.
 - A star on a dividing line belongs to the east or the north of it, and README.md gives its margin. The walk goes depth first: northwest, northeast, southwest, southeast.
 - A square with one star isn't tested, and an empty one isn't a step.
 - Stars at one place, or too close for a 64-bit float to divide their square, share a last square. It's tested like any other, and if it's opened they count one by one.
@@ -45,5 +46,5 @@
 - A click chooses the star in that cell that's nearest to its middle. A click on an empty cell chooses the nearest of all.
 - Generating other stars keeps the stage, θ and the budget. From a loaded file `g` goes to clumps, whatever `--shape` says. It comes back round to the file, and `r`, `]` and `[` do nothing while it's shown. `]` and `[` go from 2 to 100,000 stars, and `--stars` takes any count from 1 to 1,000,000. A file may have any number.
 - A comment can name a file's columns, as README.md says. Its names start after its leading `#`s, and end at any later `#`. If several comments name the columns, each has to be an accepted header, and the first that isn't is the line at fault. A first line with no number is a header line, even one that's refused.
-- A file is UTF-8, and its lines end with LF or CR LF. Each number in it is rounded to the nearest 64-bit float.
+- A file is UTF-8, and its lines end with LF or CR LF. Each number in it is rounded to the nearest 64-bit float, and a far origin is then moved as README.md says. Of an even number of stars, the median is the higher of the middle two.
 - A file or an option that's refused ends the program with code 2, before the screen opens.

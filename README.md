@@ -58,6 +58,12 @@ In a file with no header line, a comment line above the first star names the col
 
 Any units will do, as long as each mass, and the size of each coordinate that isn't 0, is from 1e-50 to 1e50. With 100,000 stars the slowest key takes about a third of a second. If they're all in very close pairs, it takes up to 2 seconds and 2 GB. With a million, choosing a star takes about a second, and memory reaches 1.7 GB.
 
+### The origin and the units
+The origin can be anywhere. If no star's x is nearer to 0 than to the median x, the program subtracts that median from every x, in decimals, and likewise for y. A walk's decisions and its "n/a" then don't depend on the origin or the units, within these limits:
+- A coordinate is taken as written up to 15 significant digits. An axis isn't moved if a star would be left nearer to 0 than 1e-50, without being at 0.
+- A star with no net force reads "n/a" if its nearest neighbor is at least 1/300 of the outermost square's side away. In a tighter clump, rounding can leave it a force, and an error that means nothing. To avoid that, put the file's origin on that star.
+- In a square whose side is under about a millionth of the outermost one's, rounding can turn a tie into a group. From level 30 down, it can put a star on the wrong side of a line.
+
 ## What's proved
 These hold for any stars, any chosen star and any θ, within the limits that follow them.
 
@@ -88,12 +94,14 @@ These hold for any stars, any chosen star and any θ, within the limits that fol
 - **At where squares are cut.** They hold wherever the dividing lines are, and whichever side a star on one goes to. That it goes east or north is only tested.
 - **At the percentages.** Turning an error into a share of a force, deciding that a star has no net force, and the share of work saved are only tested. The survey's errors and its advice rest on the first two.
 - **At the survey's choices.** That the sample follows its rule, and gives each kind of star its share, is only tested. So are the order of the list, the three budgets' values and the θ that `t` sets. Nothing is proved of the stars that a sample leaves out.
-- **At rounding.** The arithmetic is that of 64-bit floats, and no proof says how far it is from the true values. A shortcut's error includes the rounding of its center of mass, which can show for an opened square once s/d is about 1e12. For stars that are millions of times farther from the origin than from each other, rounding can also turn a tie into a group.
+- **At rounding.** The arithmetic is that of 64-bit floats, and no proof says how far it is from the true values. A shortcut's error includes the rounding of its center of mass, which can show for an opened square once s/d is about 1e12.
+- **At the file.** They start from the stars as they're loaded. That moving the origin keeps their offsets from each other is only tested.
 - **At a crash.** They don't rule one out. Indexes, counts and the ranges of masses and coordinates are checked as the program runs. That θ = 0 meets the budget is checked each time that advice is given.
 
 ## What's only tested
 - Every step's decision, forces and sums, against a plain Barnes-Hut that's written separately, in src/model.tests. Total forces are also compared with a direct sum.
 - The shape of the tree: that the outermost square is the smallest, that squares are halved until their stars part, and the counts for each level. Which way a star on a dividing line goes is tested with whole numbers and with decimals, down to level 30.
+- That stars in decimals, with other origins and units, have the decisions and the "n/a" that they have in small whole numbers.
 - The shares of error and of work saved, and when a share is "n/a".
 - The screen. For three scatters, at every step, the panes' numbers, the charts' bars and each cell of the map are compared with that plain version. Ties and stars at one place have cases that are worked out by hand.
 - That an opened square says that its shortcut wasn't taken, and what it shows where rounding puts its center of mass on the chosen star.

@@ -35,7 +35,7 @@ fn load(path: Path) -> StarFile {
   stars = catalog.parse(io.read(path))
   shown = "{path.display()}"
   (whole, last_name) = shown.cut_last('/')
-  StarFile { name: last_name else whole, stars: Frozen.of(stars) }
+  StarFile.new(last_name else whole, stars)
 }
 
 // Takes over the terminal, runs the view until it ends, and then puts the terminal back.

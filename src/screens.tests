@@ -21,7 +21,7 @@ pub fn Screen.new(take app: App) -> Screen { Screen { app, session: ui.Session.n
 pub fn generated(recipe: Recipe) -> Screen { Screen(App(Source(recipe))) }
 
 pub fn showing(stars: Stars) -> Screen {
-  file = StarFile { name: "mine.txt", stars: Frozen.of(stars) }
+  file = StarFile.new("mine.txt", stars)
   Screen(App(Source(Recipe { ..clumps, count: 10 }, file)))
 }
 

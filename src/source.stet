@@ -1,8 +1,13 @@
 // Where the stars come from: a file, or a recipe.
 import ./gravity { Stars }
+import ./origin
 import ./scatter { Count, Recipe, Shape }
 
-pub data StarFile { name: Text, stars: Frozen<Stars> }
+pub type StarFile { name: Text, stars: Frozen<Stars> }
+
+pub fn StarFile.new(take name: Text, stars: Stars) -> StarFile {
+  StarFile { name, stars: Frozen.of(origin.move_near(stars)) }
+}
 
 // The file is kept while generated stars are shown, so that the student can come back to it.
 pub type Source { recipe: Recipe, file: StarFile?, prefers_file: Bool = true }

@@ -32,7 +32,7 @@ test "the shapes come round, and the seed and the count are kept" {
 }
 
 test "a file comes round with the shapes" {
-  file = StarFile { name: "mine", stars: Frozen.of(samples.at([(1.0, 1.0)])) }
+  file = StarFile.new("mine", samples.at([(1.0, 1.0)]))
   expect names_after(Source(first, file), [
     :more,
     :next_shape,
@@ -49,6 +49,6 @@ test "the counts end" {
 }
 
 test "a file has no seed or count to change" {
-  file = StarFile { name: "mine", stars: Frozen.of(samples.at([(1.0, 1.0)])) }
+  file = StarFile.new("mine", samples.at([(1.0, 1.0)]))
   expect Source(first, file).after(each(:next_seed, :more, :fewer)) is none
 }
