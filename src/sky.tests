@@ -250,6 +250,31 @@ test "the survey's map has the whole field, the stars over the budget and the se
   }
 }
 
+test "a group's stars show on the heavy square's sides and corners" {
+  // The square runs from column 18 to 35, and from row 1 to 9.
+  (file, places) =
+    each(("0 0 2\n8 5 1\n5 8 3", [(35, 7), (22, 1)]), ("0 0\n4 4\n8 8", [(18, 9), (35, 1)]))
+
+  parts = screens.loaded(file).look("2 ")
+  expect parts.pane[1].words().starts_with("2 stars")
+  expect parts.map[1].cells[18].glyph == '┏' and parts.map[9].cells[35].glyph == '┛'
+  for (column, row) in places { expect parts.map[row].cells[column].is_dots() }
+}
+
+test "steps 6 and 27 of the opening scatter show their groups' stars" {
+  (step, count) = each((6, 2), (27, 6))
+  var screen = screens.generated(screens.clumps)
+  parts = screen.look("2{" ".repeat(step - 1)}")
+  members = screen.app.walk().steps[step - 1].node.members
+  expect members.size == count
+  for id in members {
+    (column, row) = place_of(screen.app.tree().stars[id].position(), screen.app.camera())
+    cell = parts.map[row].cells[column]
+    expect cell.glyph == '+'
+      or (cell.is_dots() and cell.style.color == color_named(parts, "grouped"))
+  }
+}
+
 test "the selected star is marked even if it's the chosen one, but not once it's out of sight" {
   var screen = screens.surveyed("1 1\n2 0\n0 0\n0 2")
   expect screen.press("-".repeat(10)).contains("[@]")
