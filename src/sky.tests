@@ -61,6 +61,8 @@ data Picture {
   divided: List<Block> = [],
   shaded: List<(Block, Color)> = [],
   heavy: Block? = none,
+  // The cells of the heavy square's stars, if it has ten or fewer, and their color.
+  members: Map<Place, Text> = Map(),
   // The cells that the line for d passes through, in order.
   line: List<Place> = [],
 }
@@ -91,8 +93,13 @@ fn Picture.take_steps(edit self, stars: Stars, taken: [Visit]) {
   }
 }
 
-fn Picture.point_out(edit self, star: Vector, visit: Visit) {
+fn Picture.point_out(edit self, stars: Stars, star: Vector, visit: Visit) {
   @heavy = block_of(visit.area, @camera)
+  for id in visit.members {
+    name = if visit.kind is :group { "grouped" } else { "to do" }
+    if visit.members.size <= 10 { @members[place_of(stars[id].position(), @camera)] = name }
+  }
+
   @marks[place_of(visit.center, @camera)] = '+'
   @line = List.filled_by(1001, at => {
     place_of(star.plus(visit.center.minus(star).times(F64(at) / 1000.0)), @camera)
@@ -114,11 +121,20 @@ fn is_beside(a: Place, b: Place) -> Bool { (a.0 - b.0).abs() <= 1 and (a.1 - b.1
 
 fn Picture.expect_cell(self, parts: Parts, place: Place) {
   cell = parts.map[place.1].cells[place.0]
+  is_on_heavy = @heavy is some(block) and block.has_edge_at(place)
+  if is_on_heavy and not @marks.has(place) and @members.get(place) is some(name) {
+    expect (place, cell.is_dots(), cell.style.color) == (place, true, color_named(parts, name))
+
+    // The square can still be traced through its star.
+    expect not [plot.sky, group_shade, worst_shade].has(cell.style.background)
+    return
+  }
+
   shade = @shaded.last_where(((block, _)) => block.encloses(place) or block.middle == place)
   expect (place, cell.style.background) == (place, shade.map(((_, color)) => color) else plot.sky)
   if @marks.get(place) is some(mark) {
     expect (place, cell.glyph) == (place, mark)
-  } else if @heavy is some(block) and block.has_edge_at(place) {
+  } else if is_on_heavy {
     expect (place, cell.is_heavy()) == (place, true)
   } else if @stars.get(place) is some(name) {
     expect (place, cell.is_dots(), cell.style.color) == (place, true, color_named(parts, name))
@@ -189,7 +205,7 @@ test "the walk's map has just the steps taken, and a line to this one's center o
     var picture = Picture(screen.app.camera(), visits)
     picture.color_stars(stars, visits[0], "to do")
     picture.take_steps(stars, visits[..=at])
-    picture.point_out(star, visit)
+    picture.point_out(stars, star, visit)
     picture.marks[place_of(star, picture.camera)] = '@'
     picture.expect_shown(parts)
   }
@@ -207,7 +223,7 @@ test "the threshold's map numbers the five worst groups, and points out the sele
     parts = screen.look(if selected == 0 { "3" } else { " " })
     var picture = Picture(screen.app.camera(), visits)
     picture.take_steps(stars, visits)
-    picture.point_out(star, group)
+    picture.point_out(stars, star, group)
     for rank, ranked in reverse worst.first_items(5) {
       picture.shaded.push((block_of(ranked.area, picture.camera), worst_shade))
       picture.marks[place_of(ranked.center, picture.camera)] = "12345".char_list()[rank]
@@ -272,6 +288,66 @@ test "steps 6 and 27 of the opening scatter show their groups' stars" {
     cell = parts.map[row].cells[column]
     expect cell.glyph == '+'
       or (cell.is_dots() and cell.style.color == color_named(parts, "grouped"))
+  }
+}
+
+// The square's own stars are the only ones that may break its lines, and only if they're few.
+fn expect_heavy_square(take screen: Screen, step: Size) {
+  (node, stars) = (screen.app.walk().steps[step].node, screen.app.tree().stars)
+  (map, camera) = (screen.look("").map, screen.app.camera())
+  shown = if node.members.size <= 10 { node.members } else { List<Size>() }
+  places = shown.map(id => place_of(stars[id].position(), camera))
+  block =
+    block_of(Area { middle: node.square.middle(), side: node.square.side(), depth: 0 }, camera)
+  for row, line in map {
+    for column, cell in line.cells {
+      if "@+12345".char_list().has(cell.glyph) { continue }
+      if places.has((column, row)) {
+        expect cell.is_dots() and cell.style.color != highlight
+      } else {
+        expect cell.is_heavy() == block.has_edge_at((column, row))
+      }
+    }
+  }
+}
+
+type SomeStars = List<samples.GridStar> where 1 <= it.size <= 14
+
+test "a heavy square shows each of ten stars or fewer, and keeps the rest of its lines" (
+  grid: SomeStars,
+) {
+  set_time_limit(120s)
+  var screen = screens.showing(samples.from_grid(grid) + samples.at([(-8.0, -8.0), (8.0, 8.0)]))
+  _ = screen.press("2{each("", "++++++++++")}")
+  for step in 0..screen.app.walk().steps.size {
+    screen.app.go_to(step)
+    expect_heavy_square(screen, step)
+  }
+
+  _ = screen.press("3")
+  for rank, step in copy screen.app.ledger().worst {
+    screen.app.go_to(rank)
+    expect_heavy_square(screen, step)
+  }
+}
+
+test "ten stars show on a heavy square's side, and eleven don't" {
+  count = each(10, 11)
+  line = List.filled_by(count - 1, at => "{at} 0").join("\n")
+  var screen = screens.loaded("16 16\n{line}")
+  expect screen.look("2").map[18].cells.count(cell => cell.is_dots())
+    == if count == 10 { 9 } else { 0 }
+}
+
+test "among dense stars, a heavy square is broken only by its own few" {
+  set_time_limit(120s)
+  crowd = scatter.generate(Recipe { shape: :even, count: 100_000, seed: 1 })
+  var screen = screens.showing(crowd + samples.at([(-128.0, -128.0), (128.0, 128.0)]))
+  _ = screen.press("2")
+  few = screen.app.walk().steps.find_where(step => 5 <= step.node.members.size <= 10)
+  for step in [3, few else panic("the squares near the star are small")] {
+    screen.app.go_to(step)
+    expect_heavy_square(screen, step)
   }
 }
 
