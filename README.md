@@ -27,6 +27,8 @@ It needs a terminal of 80 by 24 or more, with a font that has braille. A larger 
 | `g` `r` `]` `[` | Generate another shape, another seed, more stars or fewer |
 | `?` `q` | Help, quit |
 
+In stages 2 and 3, a heavy square of ten stars or fewer shows each of them, unless a mark such as `@` or `+` is in its cell. A star on the square's edge takes the line's place there, on an amber background. Stars that are closer than a braille dot share one, so zoom in or use a larger terminal to part them.
+
 A tie opens the square. So that rounding can't break one, an s/d that's short of θ by less than a billionth of θ counts as a tie. s/d is shown rounded down, except that one that's short of the next shown value by less than a billionth of it reads as that value.
 
 A star on a dividing line goes east or north. Decimals can't be held exactly, so one that's short of a line by less than 1e-14 of the outermost square's side counts as on it, and the line moves to meet it. From level 30 down, the margin is 1e-5 of the divided square's own side, and rounding can outgrow it.
@@ -104,6 +106,7 @@ These hold for any stars, any chosen star and any θ, within the limits that fol
 - That stars in decimals, with other origins and units, have the decisions and the "n/a" that they have in small whole numbers.
 - The shares of error and of work saved, and when a share is "n/a".
 - The screen. For three scatters, at every step, the panes' numbers, the charts' bars and each cell of the map are compared with that plain version. Ties and stars at one place have cases that are worked out by hand.
+- That a heavy square of ten stars or fewer shows each of them, and that no other star breaks a heavy square's lines.
 - That an opened square says that its shortcut wasn't taken, and what it shows where rounding puts its center of mass on the chosen star.
 - That an error has its bar unless the pane says why not, and that the advice to raise θ is shown just when it would bring a group.
 - That small examples in whole numbers, on a line, are decided and shown as exact fractions say, ties included.

@@ -18,11 +18,13 @@ const heavy_glyphs = " ╹╺┗╻┃┏┣╸┛━┻┓┫┳╋".char_list(
 // The bit for each dot of a braille character, by row and then column.
 const dot_bits: [[u8; 2]; 4] = [[0x01, 0x08], [0x02, 0x10], [0x04, 0x20], [0x40, 0x80]]
 
-// A cell shows the first of these that it has: a mark, heavy lines, dots, thin lines.
+// A cell shows the first of these that it has: a mark, dots on heavy lines, heavy lines, dots,
+// thin lines.
 data Cell {
   mark: Char? = none,
   mark_color: Color = :usual,
   heavy: u8 = 0,
+  dots_on_heavy: u8 = 0,
   dots: u8 = 0,
   dot_color: Color = :usual,
   thin: u8 = 0,
@@ -30,6 +32,9 @@ data Cell {
 }
 
 pub const highlight: Color = :numbered(220)
+
+// This is behind a star that takes the place of a heavy line, so that the square can still be seen.
+const heavy_shade: Color = :numbered(94)
 
 type Weight = thin | heavy
 
@@ -60,6 +65,14 @@ pub fn Projection.cell_of(self, point: Vector) -> (Int, Int) {
   (column.floor().to_int_clamped(-1, @columns), row.floor().to_int_clamped(-1, @rows))
 }
 
+// Returns the bit of the point's dot within its cell.
+fn Projection.dot_of(self, point: Vector) -> u8 {
+  (x, y) = @locate(point)
+  across = (2.0 * (x - x.floor())).to_int_clamped(0, 1)
+  down = (4.0 * (y - y.floor())).to_int_clamped(0, 3)
+  dot_bits[down][across]
+}
+
 // Returns the left column, the top row, the right column and the bottom row.
 fn Projection.cells_of(self, square: Square) -> (Int, Int, Int, Int) {
   (left, top) = @cell_of(Vector { x: square.left, y: square.top })
@@ -84,12 +97,20 @@ pub fn Plot.resolves(self, square: Square) -> Bool { @projection.in_rows(square.
 
 // A cell has one color, which is that of its latest dot.
 pub fn Plot.dot(edit self, point: Vector, color: Color) {
-  (x, y) = @projection.locate(point)
   (column, row) = @projection.cell_of(point)
-  across = (2.0 * (x - x.floor())).to_int_clamped(0, 1)
-  down = (4.0 * (y - y.floor())).to_int_clamped(0, 3)
+  bit = @projection.dot_of(point)
   @change(column, row, cell => {
-    cell.dots |= dot_bits[down][across]
+    cell.dots |= bit
+    cell.dot_color = color
+  })
+}
+
+// If a heavy line has been drawn through the point's cell, shows the point there instead.
+pub fn Plot.uncover(edit self, point: Vector, color: Color) {
+  (column, row) = @projection.cell_of(point)
+  bit = @projection.dot_of(point)
+  @change(column, row, cell => if cell.heavy != 0 {
+    cell.dots_on_heavy |= bit
     cell.dot_color = color
   })
 }
@@ -183,15 +204,35 @@ fn Plot.add_arm(edit self, column: Int, row: Int, arm: u8, weight: Weight) {
 
 pub fn Plot.paint(self, edit frame: Frame) {
   for at, cell in @cells {
-    (glyph, color) = cell.appearance()
-    style = Style { color, background: cell.background, bold: cell.mark is not none }
+    (glyph, style) = cell.appearance()
     frame.put(at % @projection.columns, at / @projection.columns, "{glyph}", style)
   }
 }
 
-fn Cell.appearance(self) -> (Char, Color) {
-  if @mark is some(mark) { return (mark, @mark_color) }
-  if @heavy != 0 { return (heavy_glyphs[@heavy], highlight) }
-  if @dots == 0 { return (thin_glyphs[@thin], line_color) }
-  (Char.of(0x2800 + u32(@dots)) else panic("braille has all 256 patterns"), @dot_color)
+fn Cell.appearance(self) -> (Char, Style) {
+  background = @background
+  if @mark is some(mark) {
+    return (mark, Style { color: @mark_color, background, bold: true })
+  }
+
+  if @dots_on_heavy != 0 {
+    return (
+      braille(@dots_on_heavy),
+      Style { color: @dot_color, background: heavy_shade, bold: true },
+    )
+  }
+
+  if @heavy != 0 {
+    return (heavy_glyphs[@heavy], Style { color: highlight, background })
+  }
+
+  if @dots != 0 {
+    return (braille(@dots), Style { color: @dot_color, background })
+  }
+
+  (thin_glyphs[@thin], Style { color: line_color, background })
+}
+
+fn braille(dots: u8) -> Char {
+  Char.of(0x2800 + u32(dots)) else panic("braille has all 256 patterns")
 }

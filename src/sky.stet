@@ -132,9 +132,16 @@ fn draw_step(edit plot: Plot, app: App, step: Step) {
   }
 }
 
+// Any more stars than this could hide the heavy square, so its lines stay on top of them.
+const max_uncovered = 10
+
 // Shows a step's s as a heavy square, and its d as a line to a mark at the center of mass.
 fn point_out(edit plot: Plot, app: App, step: Step) {
   plot.emphasize(step.node.square)
   plot.connect(app.walk().star().position(), step.node.combined.position)
   plot.mark(step.node.combined.position, '+', highlight)
+  if step.node.members.size <= max_uncovered {
+    color = if step.decision is :group(_) { group_color } else { waiting_color }
+    for id in step.node.members { plot.uncover(app.tree().stars[id].position(), color) }
+  }
 }
