@@ -105,6 +105,23 @@ test "changing the threshold changes the decision on the same square" {
   expect screen.press("+").contains("s/d = 0.448 < θ = 0.45: passes")
 }
 
+const pair_in_line = "2 0 1\n4 0 2\n6 0 1"
+
+test "+ and then - come back to a square that was the last step in between" {
+  var screen = loaded(pair_in_line)
+  expect screen.press("2  ").contains("Step 3 of 5")
+  expect screen.press("++++++").contains("Step 3 of 3")
+  text = screen.press("-")
+  expect text.contains("Step 3 of 5") and text.contains("Shortcut not taken")
+}
+
+test "+ and then - leave a walk at its end, if that's where it was taken" {
+  var screen = loaded(pair_in_line)
+  expect screen.press("2{end_key}").contains("Step 5 of 5")
+  expect screen.press("++++++").contains("Step 3 of 3")
+  expect screen.press("-").contains("Step 5 of 5")
+}
+
 test "the threshold stops at 0 and at 2, and a finished walk stays finished" {
   var screen = generated(clumps)
   exact = screen.press("2{end_key}{"-".repeat(11)}")
