@@ -122,6 +122,59 @@ test "+ and then - leave a walk at its end, if that's where it was taken" {
   expect screen.press("-").contains("Step 5 of 5")
 }
 
+type Move = shift(i8) | next | down | back | end | other_star
+
+// Returns whether the student has now taken the walk to its end.
+fn Screen.expect_place_kept(edit self, move: Move, is_finished: Bool) -> Bool {
+  before = copy @app.walk().steps[@app.step]
+  match move {
+    :shift(change) => @app.shift_threshold(change)
+    :next => _ = @press(" ")
+    :down => _ = @press("\x1b[B")
+    :back => _ = @press(left_key)
+    :end => _ = @press(end_key)
+    :other_star => _ = @press("n")
+  }
+
+  is_last = @app.step == @app.walk().steps.size - 1
+  after = @app.walk().steps[@app.step]
+  if move is :next | :down | :back | :end { return is_last }
+  if is_finished {
+    expect is_last
+  } else if move is :other_star {
+    expect @app.step == 0
+  } else if after.decision is :group(_) {
+    expect before.node.members.all(id => after.node.members.has(id))
+  } else {
+    expect after.node == before.node
+    expect after.decision == before.decision or before.decision.opening() is not none
+  }
+
+  is_finished
+}
+
+type FewStars = List<samples.GridStar> where 2 <= it.size <= 5
+type Moves = List<Move> where it.size <= 3
+
+test "only stepping finishes a walk, and θ keeps any other on its square or the group around it" (
+  grid: FewStars,
+  moves: Moves,
+) {
+  set_time_limit(120s)
+
+  // Star 1 is in the northwest, so the walk's last steps are ones that a group can take in.
+  var opened = showing(samples.at([(-12.0, 12.0)]) + samples.from_grid(grid))
+  _ = opened.press("2{"-".repeat(10)}")
+  last = opened.app.walk().steps.size - 1
+  for start in 0..=last {
+    var screen = copy opened, is_finished = start == last
+    screen.app.go_to(start)
+    for move in [Move.shift(30)] + moves + [Move.shift(-10), Move.shift(-20)] {
+      is_finished = screen.expect_place_kept(move, is_finished)
+    }
+  }
+}
+
 test "the threshold stops at 0 and at 2, and a finished walk stays finished" {
   var screen = generated(clumps)
   exact = screen.press("2{end_key}{"-".repeat(11)}")
