@@ -1,7 +1,7 @@
 # Notes
 
 ## Open questions about the spec
-- What should a square that holds the chosen star show of its shortcut? The ticket asks for figures on a step that opens a square, but as one mass this one would make the star pull on itself, which rule 2 forbids, and no θ makes it a group. So for now it has no figures, and the pane says why. It could show its other stars as one mass, but the method never takes that shortcut, and their center isn't the one that the test and the map show.
+None.
 
 ## Rules that must always hold
 1. Every other star contributes exactly once, alone or within one group.
@@ -18,10 +18,11 @@
 12. A shortcut that wasn't taken adds nothing to any force, error or count of work.
 13. No star is surveyed twice, the same stars always get the same sample, and no repeating order of lines hides a kind of star from it.
 14. Within README.md's limits, a walk's decisions and its "n/a" don't depend on the origin or the units.
+15. Changing θ keeps an unfinished walk on its square or star, or on the group that takes it in.
 
 ## Other rules
 - The test is s/d < θ, where s is the square's side and d runs from the chosen star to the square's center of mass. A tie opens the square, and README.md gives its margin.
-- A square that holds the chosen star is always opened, even if it passes the test, as it can once θ is above 0.7.
+- A square that holds the chosen star is always opened, even if it passes the test, as it can once θ is above 0.7. It shows no figures for a shortcut, and the pane says why.
 - Any other square that's opened shows the shortcut that wasn't taken, at every θ. Its numbers are written as a group's are, and a share is "n/a" in the same cases.
 - Where rounding puts an opened square's center of mass on the chosen star, or so near that its force overflows, the pane gives the exact force and says that the pull as one mass can't be worked out.
 - Two stars at the very same place pull on each other with no force. Each is still counted.
@@ -42,7 +43,9 @@
 - The survey's map has a zoom of its own, which starts on the whole field each time the stage is opened. Like the others, it zooms in on the chosen star.
 - The top line gives the chosen star's work and error in every stage, even during a survey. Where it wouldn't fit, the third tab reads "3 θ".
 - The program starts on star 1, with θ = 0.50.
-- Changing θ keeps the walk on the same square or star, or on the group that has taken it in. Choosing another star starts the walk again. In both cases a finished walk stays finished.
+- A walk is finished once the student steps or plays to its last step, or steps forward while on it, until she leaves that step. A change of θ never finishes it, and Enter on a group in stage 3 leaves it unfinished, even at its last step.
+- Choosing another star starts the walk again. A finished walk stays finished for another star or θ.
+- Once a group has taken in the walk's step, lowering θ stays on that group's square.
 - A click chooses the star in that cell that's nearest to its middle. A click on an empty cell chooses the nearest of all.
 - Generating other stars keeps the stage, θ and the budget. From a loaded file `g` goes to clumps, whatever `--shape` says. It comes back round to the file, and `r`, `]` and `[` do nothing while it's shown. `]` and `[` go from 2 to 100,000 stars, and `--stars` takes any count from 1 to 1,000,000. A file may have any number.
 - A comment can name a file's columns, as README.md says. Its names start after its leading `#`s, and end at any later `#`. If several comments name the columns, each has to be an accepted header, and the first that isn't is the line at fault. A first line with no number is a header line, even one that's refused.

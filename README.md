@@ -111,6 +111,6 @@ These hold for any stars, any chosen star and any θ, within the limits that fol
 - That an error has its bar unless the pane says why not, and that the advice to raise θ is shown just when it would bring a group.
 - That small examples in whole numbers, on a line, are decided and shown as exact fractions say, ties included.
 - The survey's figures, advice, chart, list and map, against that plain version, and with cases whose answers are known. That it only runs in its own stage, and that with 100,000 stars it ends within a minute while keys answer within a second.
-- That s/d reads as below θ just when the test passes, what each key and click does, and that no keys leave old results on the screen.
+- That s/d reads as below θ just when the test passes, what each key and click does, that changing θ keeps the walk's place, and that no keys leave old results on the screen.
 - That the chosen star is always on the map, and that a pane cuts no number short. A count of over a million stars can be cut, and then ends in "…".
 - Reading files and the comments that name their columns, generating stars, and that the program doesn't crash.

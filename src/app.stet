@@ -33,6 +33,8 @@ pub type App {
   pub readonly step: Size = 0,
   pub readonly rank: Size = 0,
   pub readonly survey_row: Size = 0,
+  // Whether the student took the walk to its end. Another threshold can make any step the last.
+  has_finished_walk: Bool = false,
   // The zooms that were set by hand. The first three stages share one, and the survey has its own.
   shared_zoom: Size? = none,
   survey_zoom: Size? = none,
@@ -45,6 +47,8 @@ pub type App {
 
   // Nor is the survey.
   claim identical(@survey.tree, @study.ledger.walk.tree)
+
+  claim if @has_finished_walk { @step == @study.ledger.walk.steps.size - 1 }
 
 pub fn App.new(take source: Source, threshold: Threshold = first_threshold) -> App {
   tree = Frozen.of(Tree.new(source.stars()))
@@ -97,7 +101,7 @@ pub fn App.go_to(edit self, wanted: Int) {
   position = wanted.clamp(0, @last_position())
   match @stage {
     :dividing => @level = position
-    :walking => @step = position
+    :walking => (@step, @has_finished_walk) = (position, position == @last_position())
     :comparing => @rank = position
     :surveying => @survey_row = position
   }
@@ -107,7 +111,7 @@ pub fn App.forward(edit self) { @go_to(@position() + 1) }
 
 pub fn App.back(edit self) { @go_to(@position() - 1) }
 
-// A stage that's finished plays from its start.
+// A stage that's at its last position plays from its start.
 pub fn App.play_or_pause(edit self) {
   if not @is_playing and @position() == @last_position() { @go_to(0) }
   @is_playing = not @is_playing
@@ -127,11 +131,13 @@ pub fn App.shift_threshold(edit self, change: i8) {
 // The walk stays on the same square, so that its decision can be seen to change, or stays finished
 // if it was.
 fn App.set_threshold(edit self, threshold: Threshold) {
+  claim @has_finished_walk == old @has_finished_walk
+
   if threshold == @walk().threshold { return }
-  was_finished = @has_finished_walk()
   current = @walk().steps[@step]
   @study.set_threshold(threshold)
-  @step = if was_finished { @walk().steps.size - 1 } else { @walk().counterpart_of(current) }
+  changed = @study.ledger.walk
+  @step = if @has_finished_walk { changed.steps.size - 1 } else { changed.counterpart_of(current) }
   (@rank, @survey_row) = (0, 0)
 }
 
@@ -141,9 +147,8 @@ pub fn App.choose(edit self, chosen: StarId) {
   claim @walk().chosen == chosen and @walk().threshold == old @walk().threshold
 
   if chosen == @walk().chosen { return }
-  was_finished = @has_finished_walk()
   @study = Study.new(@walk().tree, chosen, @walk().threshold)
-  @step = if was_finished { @walk().steps.size - 1 } else { 0 }
+  @step = if @has_finished_walk { @study.ledger.walk.steps.size - 1 } else { 0 }
   @rank = 0
 }
 
@@ -154,13 +159,13 @@ pub fn App.choose_neighbor(edit self, direction: Direction) {
 // The first star follows the last.
 pub fn App.choose_next(edit self) { @choose((@walk().chosen + 1) % @tree().stars.size) }
 
-fn App.has_finished_walk(self) -> Bool { @step == @walk().steps.size - 1 }
-
 // Returns the step of the group that's selected among the worst, unless there are no groups.
 pub fn App.ranked_step(self) -> Size? { @ledger().worst.get(@rank) }
 
+// The student has come for the group, so this doesn't finish the walk, even at its last step.
 pub fn App.walk_to_ranked_step(edit self) {
   @step = @ranked_step() else return
+  @has_finished_walk = false
   @open(:walking)
 }
 

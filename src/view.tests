@@ -122,6 +122,14 @@ test "+ and then - leave a walk at its end, if that's where it was taken" {
   expect screen.press("-").contains("Step 5 of 5")
 }
 
+test "a last step that θ or Enter led to only finishes the walk once the student steps on" {
+  var screen = loaded(pair_in_line)
+  expect screen.press(each("2  ++++++", "2{end_key}++++++3\r")).contains("Step 3 of 3")
+  (key, step) =
+    each(("", 3), (" ", 5), ("\x1b[B", 5), ("\x1b[6~", 5), (end_key, 5), ("?{end_key}?", 3))
+  expect screen.press("{key}-").contains("Step {step} of 5")
+}
+
 type Move = shift(i8) | next | down | back | end | other_star
 
 // Returns whether the student has now taken the walk to its end.

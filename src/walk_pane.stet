@@ -132,6 +132,16 @@ fn step_list(edit app: App) {
   })
 
   if selected != app.step { app.go_to(selected) }
+
+  // On its last row the list takes these keys and reports nothing, but they still finish the walk.
+  ui.intercept_keys(event => {
+    is_last = app.step == app.walk().steps.size - 1
+    if is_last and app.dialog is :closed and event is :key(:down | :page_down | :end, :plain) {
+      app.forward()
+    }
+
+    false
+  })
 }
 
 // Any deeper, and the column would have no room for the name.
