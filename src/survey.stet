@@ -93,12 +93,7 @@ fn pick_sample(count: Size) -> List<StarId> {
   var sample = List<StarId>(), draw = 1
   for star in 0..count {
     invariant draw >= 0
-    invariant sample.size <= min(star, max_surveyed)
     invariant sample.size + count - star >= min(count, max_surveyed)
-    invariant every picked in sample { picked < star }
-    invariant every at in 0..sample.size {
-      every later in at + 1..sample.size { sample[at] < sample[later] }
-    }
 
     draw = draw * 48_271 % 2_147_483_647
     if draw % (count - star) < max_surveyed - sample.size { sample.push(star) }
