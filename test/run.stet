@@ -1,6 +1,6 @@
 // Runs the built program, PROGRAM, on a terminal of its own. It goes through the four stages with
-// 100,000 stars from a file, types during a survey, and walks a million that are generated. Whole
-// screens are tested in src/view.tests.
+// 100,000 stars from a file, types during a survey, and walks a million from a file and a million
+// that are generated. Whole screens are tested in src/view.tests.
 import exec
 import io
 import net
@@ -24,6 +24,12 @@ fn save_galaxy() {
   }
 
   io.save("galaxy.csv", text)
+}
+
+// A million stars in a grid of tenths, far from the origin.
+fn save_far_grid() {
+  lines = List.filled_by(1_000_000, at => "{260_000 + at / 1000}e-1 {-80_000 - at % 1000}e-1")
+  io.save("grid.txt", lines.join("\n"))
 }
 
 // Types each turn's keys and waits for its text, and then quits. Once the first turn has opened the
@@ -67,6 +73,9 @@ fn main() {
     ("3----------", "Work: 99,999 pulls, not 99,999"),
     ("4", "Work: 99,999,000 pulls, not 99,999,000"),
   ])
+
+  save_far_grid()
+  play("{program} grid.txt", 60s, [("", "Level 0 of 10"), ("2\x1b[F", "So far 999,999 of 999,999")])
 
   // If t had changed θ, + wouldn't reach 0.55.
   play("{program} --stars 100000", 1s, [
