@@ -41,7 +41,7 @@ A step that opens a square says "Shortcut not taken", at every θ, and shows wha
 A square that holds the chosen star has no such figures. As one mass it would make the star pull on itself, so no θ makes it a group.
 
 ## The survey
-Up to 1,000 stars are all surveyed. Above that, 1,000 are picked as if by chance, and each of them still feels all the other stars. **Rare stars can still be missed:** a sample has none of a kind that's one star in a thousand about a third of the time.
+Up to 1,000 stars are all surveyed. Above that, 1,000 are picked as if by chance, and each of them still feels all the other stars. **Rare stars can still be missed:** in a large file, a sample has none of a kind that's one star in a thousand about a third of the time.
 
 The sample depends only on the number of stars. Start with r = 1, and take the stars in order. For each, replace r by 48,271 r mod 2,147,483,647. Pick the star if r mod L is less than the number still to be picked, where L counts this star and those after it. Of 2,500 stars, that picks numbers 1, 5, 7, 16, 17 and so on.
 
