@@ -6,7 +6,7 @@ Steps through the Barnes-Hut calculation of gravity on one star, in a terminal. 
     tmp/main --shape spiral --stars 5000 --seed 7
     tmp/main samples/self-pull.txt        # stars from a file
 
-It needs a terminal of 80 by 24 or more, with a font that has braille. A larger one gives a sharper map. `--stars` goes up to 1,000,000, and a file has no limit.
+It needs a terminal of 80 by 24 or more, with a font that has braille. A larger one gives a sharper map. `--stars` takes any count from 1 to 1,000,000, and a file has no limit. The program starts on star 1, with θ = 0.50.
 
 ## The four stages
 1. **Tree.** The scatter is cut into nested squares, a level at a time.
@@ -38,14 +38,14 @@ A force is m₁m₂/r², with G = 1 and no softening. An error is the length of 
 ## What opening a square avoided
 A step that opens a square says "Shortcut not taken", at every θ, and shows what that shortcut would have given: the force of the square's stars as **one mass**, their **exact** force, and the **error**, each with its x, y and size. Below them is the error as a share of their exact pull and of the star's net force. If a higher θ makes the square a group, those are the group's forces. Until then they're in none of the sums, errors or counts of work.
 
-A square that holds the chosen star has no such figures. As one mass it would make the star pull on itself, so no θ makes it a group.
+A square that holds the chosen star has no such figures. As one mass it would make the star pull on itself, so it's always opened, even if it passes the test, as it can once θ is above 0.7. The pane says why.
 
 ## The survey
 Up to 1,000 stars are all surveyed. Above that, 1,000 are picked as if by chance, and each of them still feels all the other stars. **Rare stars can still be missed:** in a large file, a sample has none of a kind that's one star in a thousand about a third of the time.
 
 The sample depends only on the number of stars. Start with r = 1, and take the stars in order. For each, replace r by 48,271 r mod 2,147,483,647. Pick the star if r mod L is less than the number still to be picked, where L counts this star and those after it. Of 2,500 stars, that picks numbers 1, 5, 7, 16, 17 and so on.
 
-The survey runs while stage 4 is open, and shows only its count until it's whole. It covers every θ, so only other stars bring a new wait. On four cores 100,000 stars take about 8 seconds (25 on one, and 45 if they're all in very close pairs), and a million take a minute and a half.
+The survey runs while stage 4 is open, and shows only its count until it's whole. Leaving pauses it, and coming back goes on from there. It covers every θ, so only other stars bring a new wait. On four cores 100,000 stars take about 8 seconds (25 on one, and 45 if they're all in very close pairs), and a million take a minute and a half.
 
 - **The figures** are for the current θ. Each error is a share of that star's own net force. Of n errors, the pth percentile is the ⌈pn/100⌉th smallest, and the median is the 50th. A star with no net force counts in the work, but isn't among the errors or in the list.
 - **The budget** goes round 1%, 0.1% and 10%. An error is over it if it's larger before rounding for display. It has no margin for ties, so an error that equals it on paper may count as over it.
