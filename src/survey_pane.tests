@@ -261,6 +261,14 @@ test "another θ or other stars return the list to its top, and nothing else doe
   expect screen.press_and_wait(change) == fresh.press_and_wait(change)
 }
 
+test "t keeps the list's place if θ is already at the advice" {
+  (keys, number, error) = each(("t t\r", 161, "1.29%"), (" t\r", 109, "3.56%"))
+  var screen = generated(clumps)
+  _ = screen.press_and_wait("4")
+  text = screen.press(keys)
+  expect text.contains("#{number}  θ = 0.25") and text.contains("Error: {error} of the net")
+}
+
 // These take several batches.
 const crowd = Recipe { ..clumps, count: 1000 }
 

@@ -1,4 +1,5 @@
 // What the keys do. What each pane and the map show is tested beside them.
+import ./catalog
 import ./findings { Findings, Reading }
 import ./gravity { Coordinate, Star, Stars }
 import ./ledger { Ledger }
@@ -6,6 +7,7 @@ import ./model
 import ./samples
 import ./scatter { Recipe }
 import ./screens { Screen, clumps, end_key, generated, left_key, loaded, showing }
+import ./source { Source, StarFile }
 import ./tree { Tree }
 import ./walk { Walk }
 
@@ -89,6 +91,18 @@ test "a zoom that's set by hand stays until it's cleared" {
   expect screen.press("c{left_key}") == following
 }
 
+test "the zoom is given as a power past ×1024, and stops just past the tree's last level" {
+  var screen = loaded("0 0\n1 0\n4096 0")
+  following = screen.press("")
+  expect following.contains("Level 0 of 12") and not following.contains("fixed")
+  expect screen.press("z".repeat(10)).contains(" ×1024 fixed · 3 stars")
+  expect screen.press("z").contains(" ×2^11 fixed · 3 stars")
+  closest = screen.press("zz")
+  expect closest.contains(" ×2^13 fixed · 3 stars") and screen.press("zz") == closest
+  expect screen.press("c") == following
+  expect screen.press("x").contains(" ×1 fixed · 3 stars")
+}
+
 test "the survey's map starts on the whole field, and leaves the other stages' zoom alone" {
   var screen = generated(clumps)
   zoomed = screen.press("2zz")
@@ -119,6 +133,23 @@ test "+ and then - leave a walk at its end, if that's where it was taken" {
   var screen = loaded(pair_in_line)
   expect screen.press("2{end_key}").contains("Step 5 of 5")
   expect screen.press("++++++").contains("Step 3 of 3")
+  expect screen.press("-").contains("Step 5 of 5")
+}
+
+test "+ and then - go from a star to the square of the group that took it in" {
+  var screen = loaded(pair_in_line)
+  alone = screen.press("2   ")
+  expect alone.contains("Step 4 of 5") and alone.contains("Star 2, mass")
+  grouped = screen.press("++++++")
+  expect grouped.contains("Step 3 of 3") and grouped.contains("treat it as one mass")
+  expect screen.press("-").contains("Step 3 of 5")
+}
+
+test "playing to the last step finishes the walk" {
+  var screen = loaded(pair_in_line)
+  _ = screen.press("2++++++p")
+  played = screen.wait(13)
+  expect played.contains("Step 3 of 3") and played.contains("p play")
   expect screen.press("-").contains("Step 5 of 5")
 }
 
@@ -242,6 +273,14 @@ test "the arrows and Home step as Space does, in each stage" {
   expect screen.app.level + screen.app.step + screen.app.rank == steps
 }
 
+test "= raises θ as + does, and Backspace steps back" {
+  var screen = loaded(pair_in_line)
+  raised = screen.press("2======")
+  expect raised.contains("#1  θ = 0.80") and raised.contains("error 25.0%")
+  expect screen.press(end_key).contains("Step 3 of 3")
+  expect screen.press("\x7f").contains("Step 2 of 3")
+}
+
 test "going to a stage marks its tab, and pauses" {
   (key, tab) = each(("1", "1 Tree"), ("2", "2 Walk"), ("3", "3 Threshold"), ("4", "4 Survey"))
   var screen = generated(clumps)
@@ -263,6 +302,19 @@ test "] and [ change the number of stars" {
   var screen = generated(clumps)
   expect screen.press("]").contains("500 stars") and screen.press("]").contains("1,000 stars")
   expect screen.press("[[[").contains("100 stars")
+}
+
+test "g goes from a file through the shapes, with the options' count and seed, and back" {
+  file = StarFile.new("mine.txt", catalog.parse("0 0\n1 1"))
+  var screen = Screen(App(Source(Recipe { shape: :spiral, count: 33, seed: 7 }, file)))
+  first = screen.press("")
+  expect first.contains("2 stars · mine.txt")
+  expect screen.press("r") == first and screen.press("]") == first
+  for shape in ["clumps", "spiral", "even"] {
+    expect screen.press("g").contains("33 stars · {shape}, seed 7")
+  }
+
+  expect screen.press("g") == first
 }
 
 test "Esc leaves the star as it was" {
@@ -433,6 +485,15 @@ test "the help fits the screen, and closes" {
     and text.contains("s is the side of the heavy square.")
     and text.contains("center of mass +.")
   expect screen.press("?") == plain
+}
+
+test "q closes the help, and only quits once that's closed" {
+  var screen = generated(clumps)
+  plain = screen.press("")
+  expect screen.press("?") != plain
+  expect screen.press("q") == plain and not screen.session.has_quit()
+  _ = screen.press("q")
+  expect screen.session.has_quit()
 }
 
 const any_key: List<Text> = [

@@ -145,6 +145,25 @@ test "a tie reads as failing, and opens the square" {
   ]
 }
 
+const self_pull: [u8] = embed "../samples/self-pull.txt"
+
+test "in samples/self-pull.txt, the star's own square passes from θ = 0.80, and is still opened" {
+  (raise, verdict) = each((5, "≥ θ = 0.75: fails"), (6, "< θ = 0.80: passes"))
+  var screen = screens.showing(catalog.parse(self_pull))
+  own = screen.look("2{"+".repeat(raise)}")
+  expect own.header.words().ends_with("saved 66.6% error 0.50%")
+  expect own.pane[..4].map(row => row.words()) == [
+    "Step 1 of 3",
+    "4 stars, s=10.00, d=13.27",
+    "s/d = 0.753 {verdict}",
+    "Open it: it holds the chosen star.",
+  ]
+
+  group = screen.look(" ").pane.map(row => row.words())
+  expect group[0] == "Step 2 of 3" and group[1].starts_with("3 stars")
+  expect group[2].starts_with("s/d = 0.373 <") and group[3] == "Far enough: treat it as one mass."
+}
+
 test "a star that's on a dividing line in decimals goes north, and one just short of it doesn't" {
   var screen = screens.loaded("0 0\n1 0.1\n1 0.2")
   expect screen.press("").contains("Level 0 of 4")
