@@ -50,7 +50,7 @@ pub proof fn listing_has_reading(found: Findings, readings: [Reading], row: Size
   claim any reading in readings {
     reading.star == found.list[row].star
       and reading.total.groups + reading.total.singles == found.list[row].pulls
-      and identical(reading.total.share(reading.total.error), some(found.list[row].error))
+      and identical(reading.total.error_share(), some(found.list[row].error))
   }
 }
 
@@ -77,13 +77,14 @@ pub fn Findings.new(readings: [Reading]) -> Findings {
 }
 
 fn listing_of(reading: Reading) -> Listing? {
+  // This is spelled out so that it checks `error_share`, which other claims rely on.
   claim identical(result?.error, reading.total.share(reading.total.error))
   claim if result is some(listing) {
     listing.star == reading.star and listing.pulls == reading.total.pulls()
   }
 
   total = reading.total
-  Listing { star: reading.star, error: try total.share(total.error), pulls: total.pulls() }
+  Listing { star: reading.star, error: try total.error_share(), pulls: total.pulls() }
 }
 
 pub fn Findings.saved(self) -> F64 { ledger.share_saved(@pulls, @direct_pulls) }

@@ -34,11 +34,11 @@ fn Frame.load(self, places: [Place]) -> Frozen<Tree> {
 // Returns each step's stars and decision, and whether its error and the whole error are "n/a".
 fn outline(tree: Frozen<Tree>, chosen: Size, threshold: Threshold) -> List<Text> {
   ledger = Ledger.new(Walk.new(tree, chosen, threshold))
-  var lines: List<Text> = ["{ledger.total.share(ledger.total.error) is none}"]
+  var lines: List<Text> = ["{ledger.total.error_share() is none}"]
   for at, step in ledger.walk.steps {
     shortcut = ledger.untaken_shortcut(at) else ledger.entries[at].added
     is_group = step.decision is :group(_)
-    lines.push("{step.node.members} {is_group} {shortcut.share(shortcut.error) is none}")
+    lines.push("{step.node.members} {is_group} {shortcut.error_share() is none}")
   }
 
   lines
@@ -74,7 +74,7 @@ test "a star between mirrored ones has no net force in any frame" (
   other_side = one_side.map(place => Place { ..place, x: -place.x, y: -place.y })
   places = [Place { x: 0, y: 0 }] + one_side + other_side
   total = Ledger.new(Walk.new(frame.load(places), 0, threshold)).total
-  expect total.share(total.error) is none
+  expect total.error_share() is none
   expect_same_walks(places, frame, threshold)
 }
 

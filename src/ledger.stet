@@ -39,6 +39,10 @@ pub fn Tally.share(self, error: Vector) -> F64? {
   if force <= canceled * @gross { none } else { error.length() / force }
 }
 
+// Returns the tally's own error as a share of its own exact force. For a whole walk that's the
+// program's main figure, the "error" on the top line.
+pub fn Tally.error_share(self) -> F64? { @share(@error) }
+
 pub fn Tally.plus(self, other: Tally) -> Tally {
   Tally {
     used: @used.plus(other.used),

@@ -33,7 +33,7 @@ test "a group's error, worked out by hand" {
   expect group.used.x.is_near(2.0 / 49.0, 1e-15)
   expect group.exact.x.is_near(1.0 / 36.0 + 1.0 / 64.0, 1e-15)
   expect group.error.x.is_near(-0.00258645, 1e-8)
-  expect group.share(group.error) is some(share) and share.is_near(0.059592, 1e-6)
+  expect group.error_share() is some(share) and share.is_near(0.059592, 1e-6)
   expect (ledger.total.pulls(), ledger.total.tests, ledger.total.saved()) == (1, 2, 0.5)
 }
 
@@ -139,7 +139,7 @@ test "forces are finite for any stars that can be loaded" (stars: Stars, at: Thr
 test "an error has no share of pulls that cancel" {
   ring = samples.at([(0.3, 0.0), (0.1, 0.0), (0.5, 0.0)])
   total = ledger_of(ring, 0, 10).total
-  expect total.share(total.error) is none
+  expect total.error_share() is none
 }
 
 test "an error has no share of pulls that cancel between the members of groups" {
@@ -148,7 +148,7 @@ test "an error has no share of pulls that cancel between the members of groups" 
   stars = catalog.parse("0 0 1\n-1e-7 1e-7 1\n1e-7 -1e-7 1\n-10 10 100\n10 -10 200")
   total = ledger_of(stars, 0, 20).total
   expect total.groups == 2
-  expect total.share(total.error) is none
+  expect total.error_share() is none
 }
 
 test "at any threshold, an error has a share just when the direct sum outweighs its rounding" (
@@ -164,8 +164,8 @@ test "at any threshold, an error has a share just when the direct sum outweighs 
   total = ledger_of(rest + pair, 0, at.twentieths).total
 
   // Right at the limit, rounding may decide either way.
-  if left_over < 0.99e-12 { expect total.share(total.error) is none }
-  if left_over > 1.01e-12 { expect total.share(total.error) is not none }
+  if left_over < 0.99e-12 { expect total.error_share() is none }
+  if left_over > 1.01e-12 { expect total.error_share() is not none }
 }
 
 test "an error has a share down to 1e-12 of the pulls" {

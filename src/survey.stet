@@ -62,7 +62,7 @@ pub proof fn listing_matches_ledger(survey: Survey, results: [Findings], row: Si
   require identical(shown.walk.tree, survey.tree)
   require results[shown.walk.threshold.twentieths].list.get(row)?.star == shown.walk.chosen
   claim results[shown.walk.threshold.twentieths].list.get(row) is some(listing)
-    and identical(shown.total.share(shown.total.error), some(listing.error))
+    and identical(shown.total.error_share(), some(listing.error))
     and listing.pulls == shown.total.groups + shown.total.singles
 
   twentieths = shown.walk.threshold.twentieths

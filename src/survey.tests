@@ -40,7 +40,7 @@ test "each star is listed with its own walk's error and pulls, unless it has no 
   totals = List.filled_by(stars.size, star => Ledger.new(Walk.new(tree, star, at)).total)
   for star, total in totals {
     listed = findings.list.filter(listing => listing.star == star)
-    if total.share(total.error) is some(error) {
+    if total.error_share() is some(error) {
       expect listed.map(listing => (listing.error, listing.pulls)) == [(error, total.pulls())]
     } else {
       expect listed.is_empty()
@@ -49,7 +49,7 @@ test "each star is listed with its own walk's error and pulls, unless it has no 
 
   expect findings.pulls == totals.sum(total => total.pulls())
   expect findings.direct_pulls == stars.size * (stars.size - 1)
-  expect findings.without_force == totals.count(total => total.share(total.error) is none)
+  expect findings.without_force == totals.count(total => total.error_share() is none)
 }
 
 test "the figures and the advice are the model's" {

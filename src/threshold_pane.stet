@@ -18,7 +18,7 @@ pub fn show(edit app: App) {
     current,
     chart_rows,
   )
-  heading("Error: {percent(total.share(total.error))} of the net (log scale)")
+  heading("Error: {percent(total.error_share())} of the net (log scale)")
   error_chart(sweep, current)
   chart.axis(current)
   ui.label(
@@ -68,7 +68,7 @@ fn worst_list(edit app: App) {
       "{row + 1}",
       "{added.stars}",
       numbers.ratio(opening.ratio()),
-      percent(added.share(added.error)),
+      percent(added.error_share()),
       percent(app.ledger().total.share(added.error)),
     ]
     ui.label(cells[column], align: :right)

@@ -119,5 +119,5 @@ fn tabs(current: Stage, title_of: fn(Stage) -> Text) -> List<Run> {
 }
 
 fn outcome(total: Tally) -> Text {
-  "saved {numbers.saving(total.saved())}  error {numbers.percent(total.share(total.error))}"
+  "saved {numbers.saving(total.saved())}  error {numbers.percent(total.error_share())}"
 }

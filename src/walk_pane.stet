@@ -78,7 +78,7 @@ fn show_shortcut(shortcut: Tally, total: Tally) {
   force_row("one mass", shortcut.used)
   force_row("exact", shortcut.exact)
   force_row("error", shortcut.error)
-  (own, net) = (shortcut.share(shortcut.error), total.share(shortcut.error))
+  (own, net) = (shortcut.error_share(), total.share(shortcut.error))
   ui.label("{percent(own)} of its pull, {percent(net)} of the net")
 }
 
