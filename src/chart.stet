@@ -10,9 +10,15 @@ const axis_labels = "0        0.5       1.0       1.5    θ 2.0"
 // `height` runs from 0 to 1. Hatching still shows in the current bar, which loses its own color.
 pub data Bar { height: F64, color: Color, is_hatched: Bool = false }
 
-// A chart of errors runs from 0.001% to 100%.
+// A chart of errors has a log scale that spans this many powers of ten, from 0.001% up to 100%.
+const powers_of_ten = 5.0
+
+// An error that's below the scale still gets a sliver of a bar, so that only 0% has none.
+const min_error_height = 0.01
+
 pub fn error_height(share: F64) -> F64 {
-  if share == 0.0 { 0.0 } else { (share.log10() / 5.0 + 1.0).clamp(0.01, 1.0) }
+  if share == 0.0 { return 0.0 }
+  (1.0 + share.log10() / powers_of_ten).clamp(min_error_height, 1.0)
 }
 
 pub fn show(bars: [Bar], current: Size, rows: Size) {

@@ -86,10 +86,19 @@ pub fn Plot.new(projection: Projection) -> Plot {
   Plot { projection, cells: List.filled(projection.columns * projection.rows, Cell {}) }
 }
 
+// Returns none for a cell that's out of sight.
+fn Plot.index_of(self, column: Int, row: Int) -> Size? {
+  is_in_sight = 0 <= column < @projection.columns and 0 <= row < @projection.rows
+  if is_in_sight { row * @projection.columns + column } else { none }
+}
+
 fn Plot.change(edit self, column: Int, row: Int, apply: fn(edit Cell)) {
-  if 0 <= column < @projection.columns and 0 <= row < @projection.rows {
-    apply(edit @cells[row * @projection.columns + column])
-  }
+  if @index_of(column, row) is some(at) { apply(edit @cells[at]) }
+}
+
+fn Plot.has_dots_in_cell_of(self, point: Vector) -> Bool {
+  (column, row) = @projection.cell_of(point)
+  @index_of(column, row) is some(at) and @cells[at].dots != 0
 }
 
 // Returns true if the square is large enough that lines across it would leave room for its stars.
@@ -144,10 +153,7 @@ pub fn Plot.connect(edit self, from: Vector, to: Vector) {
   visible = min(length, F64(@projection.columns + @projection.rows))
   for at in 1..(visible * 2.0).to_int_clamped() {
     point = from.plus(offset.times(F64(at) / 2.0 / length))
-    (column, row) = @projection.cell_of(point)
-    var is_free = false
-    @change(column, row, cell => is_free = cell.dots == 0)
-    if is_free { @dot(point, highlight) }
+    if not @has_dots_in_cell_of(point) { @dot(point, highlight) }
   }
 }
 

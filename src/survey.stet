@@ -79,7 +79,7 @@ pub fn Survey.new(take tree: Frozen<Tree>) -> Survey {
   Survey { sample: Frozen.of(pick_sample(tree.stars.size)), tree }
 }
 
-pub fn Survey.size(self) -> Size { min(@tree.stars.size, max_surveyed) }
+pub fn Survey.size(self) -> Size { @sample.value.size }
 
 pub fn Survey.done(self) -> Size { @sweeps.size }
 

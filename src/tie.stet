@@ -1,4 +1,5 @@
 // What counts as a tie. The opening test and the s/d on the screen share this, so that they agree.
+// The order of the survey's list rests on it too, since errors that tie go by their stars' numbers.
 
 // Rounding can leave a number just short of one that it equals on paper.
 const margin = 1e-9
