@@ -28,36 +28,57 @@ const comment_marks = ascii_set_where(c => c == '#' or c.is_space())
 const exponent_marks = ascii_set("eE")
 
 pub fn parse(contents: [u8]) -> Stars {
-  var stars = List<Star>(), columns: Size? = none, lines_above = List<Str>()
-  for at, line in (contents.strip_prefix(byte_order_mark) else contents).lines() {
-    text = text_of(line) catch problem { fail Error.bad_line(at + 1, problem) }
-    fields = fields_of(text)
-    if fields.is_empty() {
-      if columns is none { lines_above.push(text) }
-      continue
-    }
-
-    // A line with no number is a header, right or wrong, and then the comments don't count.
-    if columns is none and fields.any(field => field.to_float() is not none) {
-      if lines_above.find_where(above => misnames(above, fields.size)) is some(comment_at) {
-        fail Error.bad_line(comment_at + 1, :misnamed_columns)
-      }
-    }
-
-    if columns is some(expected) and fields.size != expected {
-      fail Error.bad_line(at + 1, :uneven_columns)
-    }
-
-    if columns is not none or not is_header(fields) {
-      stars.push(parse_star(fields) catch problem { fail Error.bad_line(at + 1, problem) })
-    }
-
-    columns = fields.size
+  lines = (contents.strip_prefix(byte_order_mark) else contents).lines()
+  layout = read_layout(lines)
+  var stars = List<Star>()
+  for at in layout.stars_from..lines.size {
+    found = star_on(lines[at], layout.columns) catch problem { fail error_at(at, problem) }
+    if found is some(star) { stars.push(star) }
   }
 
   if stars.is_empty() { fail Error.no_stars }
   stars
 }
+
+// What the top of a file settles. `stars_from` is the index of the first line that may be a star.
+data Layout { columns: Size, stars_from: Size }
+
+// The first line that isn't blank or a comment sets the columns. It's a header, or the first star.
+fn read_layout(lines: [[u8]]) -> Layout {
+  var lines_above = List<Str>()
+  for at, line in lines {
+    text = text_of(line) catch problem { fail error_at(at, problem) }
+    fields = fields_of(text)
+    if fields.is_empty() {
+      lines_above.push(text)
+      continue
+    }
+
+    // A line with no number is a header, right or wrong, and then the comments don't count. A wrong
+    // one is left to be refused as a star.
+    has_number = fields.any(field => field.to_float() is not none)
+    if has_number { check_comments(lines_above, fields.size) }
+    return Layout { columns: fields.size, stars_from: if is_header(fields) { at + 1 } else { at } }
+  }
+
+  fail Error.no_stars
+}
+
+fn check_comments(top_lines: [Str], columns: Size) {
+  if top_lines.find_where(line => misnames(line, columns)) is some(at) {
+    fail error_at(at, :misnamed_columns)
+  }
+}
+
+// Returns none for a blank line or a comment.
+fn star_on(line: [u8], columns: Size) -> Star? {
+  fields = fields_of(text_of(line))
+  if fields.is_empty() { return none }
+  if fields.size != columns { fail Problem.uneven_columns }
+  parse_star(fields)
+}
+
+fn error_at(line_index: Size, problem: Problem) -> Error { :bad_line(line_index + 1, problem) }
 
 fn text_of(line: [u8]) -> Str {
   text = line.utf8() else fail Problem.not_text
