@@ -15,14 +15,22 @@ pub fn move_near(stars: Stars) -> Stars {
 // Mirrored stars have their median at the center, so from there their pulls cancel exactly.
 // Returns the coordinates unchanged if moving them would cost one digits, or put one out of range.
 fn from_median(take coordinates: List<Coordinate>) -> List<Coordinate> {
+  median = far_median(coordinates) else return coordinates
+  moved = coordinates.filter_map(each => Coordinate.of(written_difference(each, median)))
+  if moved.size == coordinates.size { moved } else { coordinates }
+}
+
+// Returns the median if no coordinate is nearer to 0 than to it, which is README.md's rule.
+//
+// The two tests together make that rule: a coordinate is nearer to 0 just when it isn't on the
+// median's side of 0, or is less than halfway to the median. The first spares most files the sort.
+fn far_median(coordinates: [Coordinate]) -> Coordinate? {
   require not coordinates.is_empty()
 
   is_one_sided = coordinates.all(each => each * coordinates[0] > 0.0)
-  if not is_one_sided { return coordinates }
+  if not is_one_sided { return none }
   median = coordinates.sorted_by(coordinate => coordinate)[coordinates.size / 2]
-  if coordinates.any(each => each.abs() < median.abs() / 2.0) { return coordinates }
-  moved = coordinates.filter_map(each => Coordinate.of(written_difference(each, median)))
-  if moved.size == coordinates.size { moved } else { coordinates }
+  if coordinates.any(each => each.abs() < median.abs() / 2.0) { none } else { median }
 }
 
 // Subtracts in decimals, and only then rounds. A float gives back the digits that it was read
