@@ -1,5 +1,5 @@
 // The walk down the tree for one star: each decision to open a square or treat it as one mass.
-part walk_proofs
+part walk_specs, walk_proofs
 
 import ./gravity { Star, StarId }
 import ./tie
@@ -30,6 +30,14 @@ pub type Decision =
   | group(OpeningTest)
   | alone(StarId)
   | skip_self
+
+// The heart of Barnes-Hut: whether a square of several stars is opened, or treated as one mass.
+pub fn decide(node: Node, star: Star, chosen: StarId, threshold: Threshold) -> Decision {
+  distance = star.position().distance_to(node.combined.position)
+  opening = OpeningTest { side: node.square.side(), distance, threshold }
+  if node.members.has(chosen) { return :open_own(opening) }
+  if opening.passes() { :group(opening) } else { :open_near(opening) }
+}
 
 // Returns none for a single star, which isn't tested.
 pub fn Decision.opening(self) -> OpeningTest? {
@@ -65,92 +73,51 @@ pub type Walk {
   // The steps are just these, in this order, which fixes how their sums round.
   claim identical(@steps, steps_from(@tree.root, @tree.stars[@chosen], @chosen, @threshold))
 
-// A square's own step comes first, and then the steps inside it, unless it's a group.
-pub spec fn steps_from(
-  node: Frozen<Node>,
-  star: Star,
-  chosen: StarId,
-  threshold: Threshold,
-) -> [Step] {
-  own = own_steps(node, star, chosen, threshold)
-  if own is [Step { decision: :group(_), .. }] { return own }
-  if node.children.size == 0 { return own + single_steps(node, node.members, chosen) }
-  own + node.children.flat_map(child => steps_from(child, star, chosen, threshold))
-}
-
-pub spec fn own_steps(
-  node: Frozen<Node>,
-  star: Star,
-  chosen: StarId,
-  threshold: Threshold,
-) -> [Step] {
-  if node.members.size <= 1 { return [] }
-  [Step { node, decision: decide(node.value, star, chosen, threshold) }]
-}
-
-pub spec fn single_steps(node: Frozen<Node>, ids: [StarId], chosen: StarId) -> [Step] {
-  ids.map(id => Step { node, decision: if id == chosen { :skip_self } else { :alone(id) } })
-}
-
-pub spec fn steps_from_each(
-  nodes: [Frozen<Node>],
-  star: Star,
-  chosen: StarId,
-  threshold: Threshold,
-) -> [Step] {
-  nodes.flat_map(node => steps_from(node, star, chosen, threshold))
-}
-
-pub spec fn steps_inside(
-  node: Frozen<Node>,
-  star: Star,
-  chosen: StarId,
-  threshold: Threshold,
-) -> [Step] {
-  if node.children.size == 0 { return single_steps(node, node.members, chosen) }
-  steps_from_each(node.children, star, chosen, threshold)
-}
-
-spec fn times_counted(steps: [Step], id: StarId) -> Int {
-  steps.sum(step => match step.decision {
-    :group(_) => step.node.members.count_of(id)
-    :alone(source) => Int(source == id)
-    :open_own(_) | :open_near(_) | :skip_self => 0
-  })
-}
-
-pub spec fn stars_counted(steps: [Step]) -> Int {
-  steps.sum(step => match step.decision {
-    :group(_) => step.node.members.size
-    :alone(_) => 1
-    :open_own(_) | :open_near(_) | :skip_self => 0
-  })
-}
-
-spec fn is_justified(step: Step, star: Star, chosen: StarId, threshold: Threshold) -> Bool {
-  (square, center) = (step.node.square, step.node.combined.position)
-  side = max(square.right - square.left, square.top - square.bottom)
-  distance = (center.x - star.x).hypot(center.y - star.y)
-  due = OpeningTest { side, distance, threshold }
-  (ratio, theta) = (side / distance, F64(threshold.twentieths) / 20.0)
-  is_tie = theta - ratio < 1e-9 * theta
-  is_far = ratio < theta and not is_tie
-  is_own = step.node.members.has(chosen)
-  match step.decision {
-    :group(shown) => identical(shown, due) and is_far and not is_own
-    :open_near(shown) => identical(shown, due) and not is_far and not is_own
-    :open_own(shown) => identical(shown, due) and is_own
-    :alone(_) | :skip_self => true
-  }
-}
-
 pub fn Walk.new(take tree: Frozen<Tree>, chosen: StarId, threshold: Threshold) -> Walk {
   require chosen < tree.stars.size
   claim identical(result.tree, tree) and result.chosen == chosen and result.threshold == threshold
 
   var steps = List<Step>()
   visit(tree.root, tree.stars[chosen], chosen, threshold, edit steps)
+  proof counts_each_member(tree.root, tree.stars[chosen], chosen, threshold)
+  proof steps_are_sound(tree.root, tree.stars, tree.stars[chosen], chosen, threshold)
   Walk { tree, chosen, threshold, steps }
+}
+
+// Adds the square's own step and, unless that makes it a group, the steps inside it.
+fn visit(
+  node: Frozen<Node>,
+  star: Star,
+  chosen: StarId,
+  threshold: Threshold,
+  edit steps: List<Step>,
+) {
+  claim identical(steps, old steps + steps_from(node, star, chosen, threshold))
+
+  // A lone star is already one mass, so there's nothing to decide.
+  if node.members.size > 1 {
+    decision = decide(node.value, star, chosen, threshold)
+    steps.push(Step { node, decision })
+    if decision is :group(_) { return }
+  }
+
+  spec before = steps
+  if node.children.is_empty() {
+    for at, id in node.members {
+      invariant identical(steps, before + single_steps(node, node.members[..at], chosen))
+
+      steps.push(Step { node, decision: if id == chosen { :skip_self } else { :alone(id) } })
+    }
+  } else {
+    for at, child in node.children {
+      invariant identical(
+        steps,
+        before + steps_from_each(node.children[..at], star, chosen, threshold),
+      )
+
+      visit(child, star, chosen, threshold, edit steps)
+    }
+  }
 }
 
 pub fn Walk.star(self) -> Star { @tree.stars[@chosen] }
@@ -179,72 +146,4 @@ pub fn Walk.counterpart_of(self, other: Step) -> Size {
   }
 
   found else panic("every walk starts at the root, and counts each star")
-}
-
-fn visit(
-  node: Frozen<Node>,
-  star: Star,
-  chosen: StarId,
-  threshold: Threshold,
-  edit steps: List<Step>,
-) {
-  claim every id: StarId {
-    times_counted(steps, id)
-      == times_counted(old steps, id) + if id == chosen { 0 } else { node.members.count_of(id) }
-  }
-
-  claim if every step in old steps { is_justified(step, star, chosen, threshold) } {
-    every step in steps { is_justified(step, star, chosen, threshold) }
-  }
-
-  claim every stars: List<Star> {
-    if is_true_to(node.value, stars)
-        and every step in old steps { is_true_to(step.node.value, stars) } {
-      every step in steps { is_true_to(step.node.value, stars) }
-    }
-  }
-
-  claim identical(steps, old steps + steps_from(node, star, chosen, threshold))
-
-  // A lone star is already one mass, so there's nothing to decide.
-  if node.members.size > 1 {
-    decision = decide(node.value, star, chosen, threshold)
-    steps.push(Step { node, decision })
-    if decision is :group(_) { return }
-  }
-
-  spec before = steps
-  if node.children.is_empty() {
-    for at, id in node.members {
-      invariant identical(steps, before + single_steps(node, node.members[..at], chosen))
-
-      steps.push(Step { node, decision: if id == chosen { :skip_self } else { :alone(id) } })
-    }
-  } else {
-    for at, child in node.children {
-      invariant every id: StarId {
-        times_counted(steps, id)
-          == times_counted(old steps, id)
-            + if id == chosen {
-              0
-            } else {
-              node.children[..at].sum(done => done.members.count_of(id))
-            }
-      }
-
-      invariant identical(
-        steps,
-        before + steps_from_each(node.children[..at], star, chosen, threshold),
-      )
-
-      visit(child, star, chosen, threshold, edit steps)
-    }
-  }
-}
-
-pub fn decide(node: Node, star: Star, chosen: StarId, threshold: Threshold) -> Decision {
-  distance = star.position().distance_to(node.combined.position)
-  opening = OpeningTest { side: node.square.side(), distance, threshold }
-  if node.members.has(chosen) { return :open_own(opening) }
-  if opening.passes() { :group(opening) } else { :open_near(opening) }
 }

@@ -1,5 +1,63 @@
-// What follows from the claims on a Walk.
+// Why the claims on a Walk hold, and what follows from them.
 part of walk
+
+// The steps from a square count each of its members, except the chosen star.
+proof fn counts_each_member(node: Frozen<Node>, star: Star, chosen: StarId, threshold: Threshold) {
+  claim every id: StarId {
+    times_counted(steps_from(node, star, chosen, threshold), id)
+      == if id == chosen { 0 } else { node.members.count_of(id) }
+  }
+
+  singles_count_each(node, node.members, chosen)
+  counts_members_of_each(node.children, star, chosen, threshold)
+}
+
+proof fn singles_count_each(node: Frozen<Node>, ids: [StarId], chosen: StarId) {
+  claim every id: StarId {
+    times_counted(single_steps(node, ids, chosen), id)
+      == if id == chosen { 0 } else { ids.count_of(id) }
+  }
+
+  if ids.size > 0 { singles_count_each(node, ids[..ids.size - 1], chosen) }
+}
+
+proof fn counts_members_of_each(
+  nodes: [Frozen<Node>],
+  star: Star,
+  chosen: StarId,
+  threshold: Threshold,
+) {
+  claim every id: StarId {
+    times_counted(steps_from_each(nodes, star, chosen, threshold), id)
+      == if id == chosen { 0 } else { nodes.sum(node => node.members.count_of(id)) }
+  }
+
+  if nodes.size > 0 {
+    counts_members_of_each(nodes[..nodes.size - 1], star, chosen, threshold)
+    counts_each_member(nodes[nodes.size - 1], star, chosen, threshold)
+  }
+}
+
+proof fn steps_are_sound(
+  node: Frozen<Node>,
+  stars: [Star],
+  star: Star,
+  chosen: StarId,
+  threshold: Threshold,
+) {
+  require is_true_to(node.value, stars)
+  claim every step in steps_from(node, star, chosen, threshold) {
+    is_justified(step, star, chosen, threshold) and is_true_to(step.node.value, stars)
+  }
+
+  prove every child in node.children {
+    every step in steps_from(child, star, chosen, threshold) {
+      is_justified(step, star, chosen, threshold) and is_true_to(step.node.value, stars)
+    }
+  } by {
+    steps_are_sound(child, stars, star, chosen, threshold)
+  }
+}
 
 // Each of the other stars is counted once, so the steps' counts add up to all but one star.
 pub proof fn counts_all_but_one(walk: Walk) {
