@@ -1,5 +1,5 @@
 // The forces along a walk: what the method uses at each step, beside the exact answer.
-part ledger_proofs
+part ledger_specs, ledger_proofs
 
 import ./gravity { Star }
 import ./tree { Node }
@@ -56,61 +56,7 @@ pub fn Tally.plus(self, other: Tally) -> Tally {
   }
 }
 
-// Only a group or a star alone pulls. An opened square doesn't, and nor does the chosen star.
-spec fn used_in(step: Step, star: Star, stars: [Star]) -> Vector {
-  match step.decision {
-    :group(_) => star.pull_from(step.node.combined)
-    :alone(id) => gravity.pull_of(star, stars, id)
-    :open_own(_) | :open_near(_) | :skip_self => vector.zero
-  }
-}
-
-spec fn exact_in(step: Step, star: Star, stars: [Star]) -> Vector {
-  if step.decision is not :group(_) { return used_in(step, star, stars) }
-  gravity.sum_of_pulls(star, stars, step.node.members)
-}
-
-spec fn gross_in(step: Step, star: Star, stars: [Star]) -> F64 {
-  match step.decision {
-    :group(_) => gravity.sum_of_lengths(star, stars, step.node.members)
-    :alone(id) => gravity.pull_of(star, stars, id).length()
-    :open_own(_) | :open_near(_) | :skip_self => 0.0
-  }
-}
-
-spec fn error_in(step: Step, star: Star, stars: [Star]) -> Vector {
-  if step.decision is not :group(_) { return vector.zero }
-  (used, exact) = (used_in(step, star, stars), exact_in(step, star, stars))
-  Vector { x: used.x - exact.x, y: used.y - exact.y }
-}
-
-spec fn has_counts_of(tally: Tally, steps: [Step]) -> Bool {
-  tally.stars == stars_counted(steps)
-    and tally.groups == steps.count(step => step.decision is :group(_))
-    and tally.singles == steps.count(step => step.decision is :alone(_))
-    and tally.tests
-      == steps.count(step => step.decision is :group(_) | :open_own(_) | :open_near(_))
-}
-
-spec fn is_tally_of(tally: Tally, step: Step, star: Star, stars: [Star]) -> Bool {
-  has_counts_of(tally, [step])
-    and identical(tally.used, used_in(step, star, stars))
-    and identical(tally.exact, exact_in(step, star, stars))
-    and identical(tally.gross, gross_in(step, star, stars))
-    and identical(tally.error, error_in(step, star, stars))
-}
-
-pub spec fn is_sum_of(tally: Tally, steps: [Step], star: Star, stars: [Star]) -> Bool {
-  has_counts_of(tally, steps)
-    and identical(tally.used.x, steps.sum(step => used_in(step, star, stars).x))
-    and identical(tally.used.y, steps.sum(step => used_in(step, star, stars).y))
-    and identical(tally.exact.x, steps.sum(step => exact_in(step, star, stars).x))
-    and identical(tally.exact.y, steps.sum(step => exact_in(step, star, stars).y))
-    and identical(tally.gross, steps.sum(step => gross_in(step, star, stars)))
-    and identical(tally.error.x, steps.sum(step => error_in(step, star, stars).x))
-    and identical(tally.error.y, steps.sum(step => error_in(step, star, stars).y))
-}
-
+// Returns what one step adds.
 pub fn tally_of(step: Step, star: Star, stars: [Star]) -> Tally {
   claim is_tally_of(result, step, star, stars)
 
@@ -161,18 +107,6 @@ pub type Ledger {
     not (error_size(@entries, @worst[rank - 1]) < error_size(@entries, @worst[rank]))
   }
 
-spec fn error_size(entries: [Entry], at: Size) -> F64 {
-  entry = entries.get(at) else return 0.0
-  entry.added.error.x.hypot(entry.added.error.y)
-}
-
-spec fn is_entry_at(entry: Entry, walk: Walk, at: Int) -> Bool {
-  stars = walk.tree.stars
-  0 <= at < walk.steps.size
-    and is_tally_of(entry.added, walk.steps[at], stars[walk.chosen], stars)
-    and is_sum_of(entry.so_far, walk.steps[..at + 1], stars[walk.chosen], stars)
-}
-
 pub fn Ledger.new(take walk: Walk) -> Ledger {
   claim identical(result.walk, walk)
 
@@ -213,16 +147,4 @@ pub fn Ledger.untaken_shortcut(self, at: Size) -> Tally? {
   step = @walk.steps[at]
   if step.decision is not :open_near(_) { return none }
   as_one_mass(step.node.value, @walk.star(), @walk.tree.stars)
-}
-
-// If one threshold opens a square and another makes it a group, the group adds just what was shown.
-pub proof fn group_is_untaken_shortcut(low: Ledger, opened: Size, high: Ledger, grouped: Size) {
-  require identical(low.walk.tree, high.walk.tree), low.walk.chosen == high.walk.chosen
-  require opened < low.walk.steps.size, grouped < high.walk.steps.size
-  require identical(low.walk.steps[opened].node, high.walk.steps[grouped].node)
-  require low.walk.steps[opened].decision is :open_own(_) | :open_near(_)
-  require high.walk.steps[grouped].decision is :group(_)
-  claim if low.untaken_shortcut(opened) returns shortcut {
-    shortcut is some(shown) and identical(shown, high.entries[grouped].added)
-  }
 }

@@ -1,31 +1,20 @@
-// Sums that go on from earlier sums. Floats can't be regrouped, so each takes one step at a time.
+// What follows from the claims on a Ledger, and the facts about sums that the sweep needs.
 part of ledger
 
-// A Tally whose counts have no limit.
-pub spec data Sum {
-  used: Vector,
-  exact: Vector,
-  gross: F64,
-  error: Vector,
-  stars: Int,
-  groups: Int,
-  singles: Int,
-  tests: Int,
-}
-
-pub spec fn Tally.sum(self) -> Sum {
-  Sum {
-    used: @used,
-    exact: @exact,
-    gross: @gross,
-    error: @error,
-    stars: @stars,
-    groups: @groups,
-    singles: @singles,
-    tests: @tests,
+// If one threshold opens a square and another makes it a group, the group adds just what was shown.
+pub proof fn group_is_untaken_shortcut(low: Ledger, opened: Size, high: Ledger, grouped: Size) {
+  require identical(low.walk.tree, high.walk.tree), low.walk.chosen == high.walk.chosen
+  require opened < low.walk.steps.size, grouped < high.walk.steps.size
+  require identical(low.walk.steps[opened].node, high.walk.steps[grouped].node)
+  require low.walk.steps[opened].decision is :open_own(_) | :open_near(_)
+  require high.walk.steps[grouped].decision is :group(_)
+  claim if low.untaken_shortcut(opened) returns shortcut {
+    shortcut is some(shown) and identical(shown, high.entries[grouped].added)
   }
 }
 
+// `sum_of` starts from zero, but the sweep goes on from an earlier sum. Floats can't be regrouped,
+// so that needs this second shape, which takes one step at a time. From zero the two agree.
 pub spec fn Sum.plus_steps(self, steps: [Step], star: Star, stars: [Star]) -> Sum {
   step = steps.last() else return self
   @plus_steps(steps[..steps.size - 1], star, stars).plus_step(step, star, stars)
@@ -33,15 +22,16 @@ pub spec fn Sum.plus_steps(self, steps: [Step], star: Star, stars: [Star]) -> Su
 
 pub spec fn Sum.plus_step(self, step: Step, star: Star, stars: [Star]) -> Sum {
   opaque
+  added = added_by(step, star, stars)
   Sum {
-    used: @used.plus(used_in(step, star, stars)),
-    exact: @exact.plus(exact_in(step, star, stars)),
-    gross: @gross + gross_in(step, star, stars),
-    error: @error.plus(error_in(step, star, stars)),
-    stars: @stars + stars_counted([step]),
-    groups: @groups + Int(step.decision is :group(_)),
-    singles: @singles + Int(step.decision is :alone(_)),
-    tests: @tests + Int(step.decision is :group(_) | :open_own(_) | :open_near(_)),
+    used: @used.plus(added.used),
+    exact: @exact.plus(added.exact),
+    gross: @gross + added.gross,
+    error: @error.plus(added.error),
+    stars: @stars + added.stars,
+    groups: @groups + added.groups,
+    singles: @singles + added.singles,
+    tests: @tests + added.tests,
   }
 }
 
@@ -53,28 +43,6 @@ pub proof fn steps_add_in_turn(sum: Sum, early: [Step], late: [Step], star: Star
 
   if late.size > 0 {
     steps_add_in_turn(sum, early, late[..late.size - 1], star, stars)
-  }
-}
-
-spec fn sum_of(steps: [Step], star: Star, stars: [Star]) -> Sum {
-  Sum {
-    used: Vector {
-      x: steps.sum(step => used_in(step, star, stars).x),
-      y: steps.sum(step => used_in(step, star, stars).y),
-    },
-    exact: Vector {
-      x: steps.sum(step => exact_in(step, star, stars).x),
-      y: steps.sum(step => exact_in(step, star, stars).y),
-    },
-    gross: steps.sum(step => gross_in(step, star, stars)),
-    error: Vector {
-      x: steps.sum(step => error_in(step, star, stars).x),
-      y: steps.sum(step => error_in(step, star, stars).y),
-    },
-    stars: stars_counted(steps),
-    groups: steps.count(step => step.decision is :group(_)),
-    singles: steps.count(step => step.decision is :alone(_)),
-    tests: steps.count(step => step.decision is :group(_) | :open_own(_) | :open_near(_)),
   }
 }
 
