@@ -6,7 +6,7 @@ import ./ledger { Ledger }
 import ./picking { Direction }
 import ./source { Change, Source }
 import ./study { Study }
-import ./survey { Survey }
+import ./survey { Advice, Survey }
 import ./tree { Level, Tree }
 import ./walk { Threshold, Walk }
 
@@ -169,28 +169,16 @@ pub fn App.walk_to_ranked_step(edit self) {
   @open(:walking)
 }
 
-// A star's totals take a visit to each square and each star. This many take a core about 50 ms.
-const visits_per_batch = 500_000
-
-// A batch has at least this many stars, so that several cores can share it.
-const min_batch = 4
-
 // The survey waits while another stage is open, so that it never slows that one down.
 pub fn App.is_surveying(self) -> Bool { @stage is :surveying and not @survey.is_whole() }
 
-pub fn App.survey_one_batch(edit self) {
-  visits = @levels.sum(level => level.squares) + @tree().stars.size
-  @survey.advance(max(visits_per_batch / visits, min_batch))
-}
+pub fn App.survey_one_batch(edit self) { @survey.advance(survey.batch_size(@levels)) }
 
 // Returns what the survey found at the current threshold, once it's whole.
 pub fn App.findings(self) -> read Findings? {
-  claim (result is not none) == @survey.is_whole()
-  claim if result is some(found) and @survey.results is some(results) {
-    identical(found, results.value[@walk().threshold.twentieths])
-  }
+  claim identical(result, @survey.findings_at(@walk().threshold))
 
-  (try @survey.results).value[@walk().threshold.twentieths]
+  @survey.findings_at(@walk().threshold)
 }
 
 // Returns none while the survey is unfinished, or if its list is empty.
@@ -204,24 +192,15 @@ pub fn App.compare_selected_star(edit self) {
 
 pub fn App.next_budget(edit self) { @budget = @budget.next() }
 
-// Returns the advised threshold and the share of work that it saves. There's none until the survey
-// is whole, or if no star has a net force.
-pub fn App.advice(self) -> (Threshold, F64)? {
+pub fn App.advice(self) -> Advice? {
   claim (result is not none) == (@findings() is some(found) and not found.list.is_empty())
-  claim if result is some((advised, _)) and @survey.results is some(results) {
-    every found in results.value[..=advised.twentieths] { found.is_safe_for(@budget) }
-      and not (results.value.get(advised.twentieths + 1) is some(next)
-        and next.is_safe_for(@budget))
-  }
+  claim if result is some(advice) { @survey.is_highest_safe(advice.threshold, @budget) }
 
-  by_threshold = (try @survey.results).value
-  if by_threshold[@walk().threshold.twentieths].list.is_empty() { return none }
-  advised = findings.advise(by_threshold, @budget)
-  (advised, by_threshold[advised.twentieths].saved())
+  @survey.advice(@budget, @walk().threshold)
 }
 
 pub fn App.take_advice(edit self) {
-  if @advice() is some((advised, _)) { @set_threshold(advised) }
+  if @advice() is some(advice) { @set_threshold(advice.threshold) }
 }
 
 // How many levels of squares the map can show at once.

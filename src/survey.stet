@@ -1,12 +1,12 @@
 // The totals of many stars at every threshold. They're worked out a batch at a time, so that keys
 // can be read in between.
 import cores
-import ./findings { Findings, Reading }
+import ./findings { Budget, Findings, Reading }
 import ./gravity { StarId }
 import ./ledger { Ledger, Tally }
 import ./sweep
-import ./tree { Tree }
-import ./walk
+import ./tree { Level, Tree }
+import ./walk { Threshold }
 
 // More stars than this are sampled.
 const max_surveyed = 1000
@@ -19,7 +19,7 @@ pub type Survey {
   // Each finished star's totals, indexed by twentieths.
   sweeps: List<Frozen<List<Tally>>> = [],
   // These are indexed by twentieths too, and are none until every star is finished.
-  pub readonly results: Frozen<List<Findings>>? = none,
+  results: Frozen<List<Findings>>? = none,
 }
   claim is_sample_of(@sample.value, @tree.stars.size)
 
@@ -47,7 +47,7 @@ spec fn is_sample_of(sample: [StarId], count: Size) -> Bool {
 
 spec fn is_sweep_of(totals: [Tally], tree: Tree, star: StarId) -> Bool {
   totals.size == walk.max_twentieths + 1 and every twentieths, total in totals {
-    sweep.is_total_at(total, tree, star, walk.Threshold { twentieths })
+    sweep.is_total_at(total, tree, star, Threshold { twentieths })
   }
 }
 
@@ -102,6 +102,19 @@ fn pick_sample(count: Size) -> List<StarId> {
   sample
 }
 
+// A star's totals take a visit to each square and each star. This many take a core about 50 ms.
+const visits_per_batch = 500_000
+
+// A batch has at least this many stars, so that several cores can share it.
+const min_batch = 4
+
+// Returns how many stars to survey between keys, in a tree with these levels.
+pub fn batch_size(levels: [Level]) -> Size {
+  // Each star is settled at just one level.
+  visits = levels.sum(level => level.squares + level.settled)
+  max(visits_per_batch / visits, min_batch)
+}
+
 // Surveys up to `batch` more stars.
 pub fn Survey.advance(edit self, batch: Size) {
   claim identical(@tree, old @tree) and @done() == min(old @done() + batch, @size())
@@ -127,4 +140,34 @@ fn readings_at(sweeps: [Frozen<List<Tally>>], sample: [StarId], twentieths: Size
   List.filled_by(sweeps.size, at => {
     Reading { star: sample[at], total: sweeps[at].value[twentieths] }
   })
+}
+
+// Returns none until the survey is whole.
+pub fn Survey.findings_at(self, threshold: Threshold) -> read Findings? {
+  claim (result is not none) == @is_whole()
+  claim if result is some(found) and @results is some(results) {
+    identical(found, results.value[threshold.twentieths])
+  }
+
+  (try @results).value[threshold.twentieths]
+}
+
+// The threshold to use, and the share of work that it saves.
+pub data Advice { threshold: Threshold, saved: F64 }
+
+// Returns none until the survey is whole, or if no star has a net force at the `current` threshold.
+pub fn Survey.advice(self, budget: Budget, current: Threshold) -> Advice? {
+  claim if result is some(advice) { @is_highest_safe(advice.threshold, budget) }
+
+  by_threshold = (try @results).value
+  if by_threshold[current.twentieths].list.is_empty() { return none }
+  threshold = findings.advise(by_threshold, budget)
+  Advice { threshold, saved: by_threshold[threshold.twentieths].saved() }
+}
+
+// This threshold and every lower one are safe for the budget, and the next one isn't.
+pub spec fn Survey.is_highest_safe(self, threshold: Threshold, budget: Budget) -> Bool {
+  results = @results else return false
+  (every found in results.value[..=threshold.twentieths] { found.is_safe_for(budget) })
+    and not (results.value.get(threshold.twentieths + 1) is some(next) and next.is_safe_for(budget))
 }

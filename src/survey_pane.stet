@@ -6,6 +6,7 @@ import ./chart { Bar, error_height }
 import ./findings { Budget, Findings }
 import ./numbers { percent, saving }
 import ./survey { Survey }
+import ./walk { Threshold, max_twentieths }
 import ./widgets { heading, muted, number_column }
 
 // Each row is a power of ten.
@@ -16,12 +17,12 @@ pub fn show(edit app: App) {
   heading(title(app.survey))
   found = app.findings() else return progress(app.survey, app.budget)
   figures(found, app.budget)
-  (advised, saved) = app.advice() else return ui.text("So there's no chart or advice.")
-  ui.text("Advice: θ = {advised}, which saves {saving(saved)}", style: Style { bold: true })
-  if app.survey.results is some(results) {
-    percentile_chart(results.value, app.walk().threshold.twentieths, app.budget)
-  }
+  advice = app.advice() else return ui.text("So there's no chart or advice.")
+  ui.text("Advice: θ = {advice.threshold}, which saves {saving(advice.saved)}", style: Style {
+    bold: true,
+  })
 
+  percentile_chart(app.survey, app.walk().threshold.twentieths, app.budget)
   selected = star_list(found, app.survey_row, app.budget)
   if selected != app.survey_row { app.go_to(selected) }
 }
@@ -51,11 +52,12 @@ fn figures(found: Findings, budget: Budget) {
   }
 }
 
-fn percentile_chart(by_threshold: [Findings], current: Size, budget: Budget) {
+fn percentile_chart(survey: Survey, current: Size, budget: Budget) {
   heading("99th percentile for each θ")
   key = Run { text: "{chart.hatching} over budget", style: Style { color: over_color } }
   ui.styled_text([Run { text: "Log scale, 0.001% to 100%   ", style: muted }, key], wraps: false)
-  bars = by_threshold.map(found => {
+  bars = List.filled_by(max_twentieths + 1, twentieths => {
+    found = survey.findings_at(Threshold { twentieths }) else panic("the survey is whole")
     is_over = not found.meets(budget)
     Bar {
       height: if found.percentile(99) is some(error) { error_height(error) } else { 0.0 },
