@@ -1,4 +1,5 @@
 // What the student is looking at, and what she can do to it. This knows nothing about the screen.
+import ./bookmark { Bookmark }
 import ./camera { Camera }
 import ./findings { Budget, Findings, Listing }
 import ./gravity { StarId }
@@ -30,11 +31,9 @@ pub type App {
   pub readonly stage: Stage = :dividing,
   // Each stage keeps its own position.
   pub readonly level: Size = 0,
-  pub readonly step: Size = 0,
+  bookmark: Bookmark = Bookmark.put_on(0),
   pub readonly rank: Size = 0,
   pub readonly survey_row: Size = 0,
-  // Whether the student took the walk to its end. Another threshold can make any step the last.
-  has_finished_walk: Bool = false,
   // The zooms that were set by hand. The first three stages share one, and the survey has its own.
   shared_zoom: Size? = none,
   survey_zoom: Size? = none,
@@ -48,7 +47,7 @@ pub type App {
   // Nor is the survey.
   claim identical(@survey.tree, @study.ledger.walk.tree)
 
-  claim if @has_finished_walk { @step == @study.ledger.walk.steps.size - 1 }
+  claim if @bookmark.is_finished { @bookmark.step == @study.ledger.walk.steps.size - 1 }
 
 pub fn App.new(take source: Source, threshold: Threshold = first_threshold) -> App {
   tree = Frozen.of(Tree.new(source.stars()))
@@ -72,6 +71,8 @@ pub fn App.walk(self) -> read Walk { @ledger().walk }
 
 pub fn App.tree(self) -> read Tree { @walk().tree.value }
 
+pub fn App.step(self) -> Size { @bookmark.step }
+
 pub fn App.open(edit self, stage: Stage) {
   if stage != @stage { @survey_zoom = none }
   (@stage, @is_playing) = (stage, false)
@@ -80,7 +81,7 @@ pub fn App.open(edit self, stage: Stage) {
 fn App.position(self) -> Size {
   match @stage {
     :dividing => @level
-    :walking => @step
+    :walking => @step()
     :comparing => @rank
     :surveying => @survey_row
   }
@@ -95,13 +96,15 @@ fn App.last_position(self) -> Size {
   }
 }
 
+pub fn App.is_at_last_position(self) -> Bool { @position() == @last_position() }
+
 // Stops at either end of the stage, and pauses.
 pub fn App.go_to(edit self, wanted: Int) {
   @is_playing = false
   position = wanted.clamp(0, @last_position())
   match @stage {
     :dividing => @level = position
-    :walking => (@step, @has_finished_walk) = (position, position == @last_position())
+    :walking => @bookmark = Bookmark.stepped_to(position, @walk())
     :comparing => @rank = position
     :surveying => @survey_row = position
   }
@@ -113,7 +116,7 @@ pub fn App.back(edit self) { @go_to(@position() - 1) }
 
 // A stage that's at its last position plays from its start.
 pub fn App.play_or_pause(edit self) {
-  if not @is_playing and @position() == @last_position() { @go_to(0) }
+  if not @is_playing and @is_at_last_position() { @go_to(0) }
   @is_playing = not @is_playing
 }
 
@@ -128,27 +131,23 @@ pub fn App.shift_threshold(edit self, change: i8) {
   if 0 <= twentieths <= walk.max_twentieths { @set_threshold(Threshold { twentieths }) }
 }
 
-// The walk stays on the same square, so that its decision can be seen to change, or stays finished
-// if it was.
 fn App.set_threshold(edit self, threshold: Threshold) {
-  claim @has_finished_walk == old @has_finished_walk
+  claim @bookmark.is_finished == old @bookmark.is_finished
 
   if threshold == @walk().threshold { return }
-  current = @walk().steps[@step]
+  shown = @walk().steps[@step()]
   @study.set_threshold(threshold)
-  changed = @study.ledger.walk
-  @step = if @has_finished_walk { changed.steps.size - 1 } else { changed.counterpart_of(current) }
+  @bookmark = @bookmark.for_other_threshold(@study.ledger.walk, shown)
   (@rank, @survey_row) = (0, 0)
 }
 
-// The walk starts again, unless it was finished.
 pub fn App.choose(edit self, chosen: StarId) {
   require chosen < @tree().stars.size
   claim @walk().chosen == chosen and @walk().threshold == old @walk().threshold
 
   if chosen == @walk().chosen { return }
   @study = Study.new(@walk().tree, chosen, @walk().threshold)
-  @step = if @has_finished_walk { @study.ledger.walk.steps.size - 1 } else { 0 }
+  @bookmark = @bookmark.for_other_star(@study.ledger.walk)
   @rank = 0
 }
 
@@ -162,10 +161,8 @@ pub fn App.choose_next(edit self) { @choose((@walk().chosen + 1) % @tree().stars
 // Returns the step of the group that's selected among the worst, unless there are no groups.
 pub fn App.ranked_step(self) -> Size? { @ledger().worst.get(@rank) }
 
-// The student has come for the group, so this doesn't finish the walk, even at its last step.
 pub fn App.walk_to_ranked_step(edit self) {
-  @step = @ranked_step() else return
-  @has_finished_walk = false
+  @bookmark = Bookmark.put_on(@ranked_step() else return)
   @open(:walking)
 }
 
@@ -227,7 +224,7 @@ pub fn App.camera(self) -> Camera {
       zoom = if @level <= @walk().own_depth() { max(@level - levels_in_view, 0) } else { 0 }
       Camera.on(target, field, zoom)
     }
-    :walking => @camera_for(@step, levels_in_view - 1)
+    :walking => @camera_for(@step(), levels_in_view - 1)
     :comparing => if @ranked_step() is some(step) {
       @camera_for(step, levels_in_view)
     } else {

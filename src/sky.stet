@@ -87,8 +87,8 @@ fn draw_levels(edit plot: Plot, app: App) {
 fn draw_walk(edit plot: Plot, app: App) {
   steps = app.walk().steps
   for star in app.tree().stars { plot.dot(star.position(), waiting_color) }
-  for step in steps[..=app.step] { draw_step(edit plot, app, step) }
-  point_out(edit plot, app, steps[app.step])
+  for step in steps[..=app.step()] { draw_step(edit plot, app, step) }
+  point_out(edit plot, app, steps[app.step()])
 }
 
 fn draw_worst(edit plot: Plot, app: App) {

@@ -46,6 +46,7 @@ pub fn show(edit app: App) {
 fn handle_keys(edit app: App) {
   if ui.is_pressed(:char(' ')) or ui.is_pressed(:right) { app.forward() }
   if ui.is_pressed(:left) or ui.is_pressed(:backspace) { app.back() }
+  if app.stage is :walking { handle_keys_on_last_step(edit app) }
   if ui.is_pressed(:char('p')) { app.play_or_pause() }
   for stage in Stage.all {
     if ui.is_pressed(:char(key_of(stage))) { app.open(stage) }
@@ -75,6 +76,15 @@ fn handle_keys(edit app: App) {
   if ui.is_pressed(:char('c')) { app.follow() }
   if ui.is_pressed(:char('?')) { app.dialog = :help }
   if ui.is_pressed(:char('q')) { ui.quit() }
+}
+
+// On its last row the list takes these keys and reports nothing, but they still finish the walk.
+fn handle_keys_on_last_step(edit app: App) {
+  ui.intercept_keys(event => {
+    is_forward = event is :key(:down | :page_down | :end, :plain)
+    if is_forward and app.is_at_last_position() and app.dialog is :closed { app.forward() }
+    false
+  })
 }
 
 fn star_dialog(edit app: App, typed: Str) {

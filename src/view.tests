@@ -165,7 +165,7 @@ type Move = shift(i8) | next | down | back | end | other_star
 
 // Returns whether the student has now taken the walk to its end.
 fn Screen.expect_place_kept(edit self, move: Move, is_finished: Bool) -> Bool {
-  before = copy @app.walk().steps[@app.step]
+  before = copy @app.walk().steps[@app.step()]
   match move {
     :shift(change) => @app.shift_threshold(change)
     :next => _ = @press(" ")
@@ -175,13 +175,13 @@ fn Screen.expect_place_kept(edit self, move: Move, is_finished: Bool) -> Bool {
     :other_star => _ = @press("n")
   }
 
-  is_last = @app.step == @app.walk().steps.size - 1
-  after = @app.walk().steps[@app.step]
+  is_last = @app.step() == @app.walk().steps.size - 1
+  after = @app.walk().steps[@app.step()]
   if move is :next | :down | :back | :end { return is_last }
   if is_finished {
     expect is_last
   } else if move is :other_star {
-    expect @app.step == 0
+    expect @app.step() == 0
   } else if after.decision is :group(_) {
     expect before.node.members.all(id => after.node.members.has(id))
   } else {
@@ -238,7 +238,7 @@ test "Enter goes to the selected group's step, and does nothing in the other sta
   var screen = generated(clumps)
   third = model.worst(model.visits(screen.app.tree().stars, 0, 10))[2]
   expect screen.press("3  \r").contains("treat it as one mass")
-  expect screen.app.walk().steps[screen.app.step].node.members == third.members
+  expect screen.app.walk().steps[screen.app.step()].node.members == third.members
   elsewhere = screen.press(each("1", " "))
   expect screen.press("\r") == elsewhere
 }
@@ -270,7 +270,7 @@ test "the arrows and Home step as Space does, in each stage" {
 
   var screen = generated(clumps), spaced = generated(clumps)
   expect screen.press("{stage}{keys}") == spaced.press("{stage}{" ".repeat(steps)}")
-  expect screen.app.level + screen.app.step + screen.app.rank == steps
+  expect screen.app.level + screen.app.step() + screen.app.rank == steps
 }
 
 test "= raises θ as + does, and Backspace steps back" {

@@ -15,11 +15,11 @@ const alone = Style { color: :green }
 
 pub fn show(edit app: App) {
   steps = app.walk().steps.size
-  heading("Step {(app.step + 1).with_commas()} of {steps.with_commas()}")
-  entry = app.ledger().entries[app.step]
-  ui.column(height: :fixed(8), () => explain(app, app.walk().steps[app.step], entry.added))
+  heading("Step {(app.step() + 1).with_commas()} of {steps.with_commas()}")
+  entry = app.ledger().entries[app.step()]
+  ui.column(height: :fixed(8), () => explain(app, app.walk().steps[app.step()], entry.added))
   step_list(edit app)
-  so_far(app.ledger().entries[app.step].so_far, app.ledger().total)
+  so_far(app.ledger().entries[app.step()].so_far, app.ledger().total)
 }
 
 fn explain(app: App, step: Step, added: Tally) {
@@ -37,7 +37,7 @@ fn explain(app: App, step: Step, added: Tally) {
     :open_near(opening) => {
       show_test(step, opening)
       ui.label("Open it: too wide for its distance.", style: opened)
-      shortcut = app.ledger().untaken_shortcut(app.step) else panic("the step opens a square")
+      shortcut = app.ledger().untaken_shortcut(app.step()) else panic("the step opens a square")
       show_untaken(shortcut, opening, app.ledger().total)
     }
     :group(opening) => {
@@ -114,7 +114,7 @@ fn step_list(edit app: App) {
     number_column("s/d", numbers.ratio_width),
     number_column("error", 7),
   ]
-  selected = ui.table_list("steps", columns, app.walk().steps.size, app.step, (row, column) => {
+  selected = ui.table_list("steps", columns, app.walk().steps.size, app.step(), (row, column) => {
     step = app.walk().steps[row]
     (name, style) = name_of(step.decision)
     error = app.ledger().total.share(app.ledger().entries[row].added.error)
@@ -126,22 +126,12 @@ fn step_list(edit app: App) {
     ]
     ui.label(
       cells[column],
-      style: if row < app.step { style } else if row == app.step { Style {} } else { muted },
+      style: if row < app.step() { style } else if row == app.step() { Style {} } else { muted },
       align: columns[column].align,
     )
   })
 
-  if selected != app.step { app.go_to(selected) }
-
-  // On its last row the list takes these keys and reports nothing, but they still finish the walk.
-  ui.intercept_keys(event => {
-    is_last = app.step == app.walk().steps.size - 1
-    if is_last and app.dialog is :closed and event is :key(:down | :page_down | :end, :plain) {
-      app.forward()
-    }
-
-    false
-  })
+  if selected != app.step() { app.go_to(selected) }
 }
 
 // Any deeper, and the column would have no room for the name.
