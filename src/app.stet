@@ -1,6 +1,5 @@
 // What the student is looking at, and what she can do to it. This knows nothing about the screen.
 import ./bookmark { Bookmark }
-import ./camera { Camera }
 import ./findings { Budget, Findings, Listing }
 import ./gravity { StarId }
 import ./ledger { Ledger }
@@ -10,13 +9,8 @@ import ./study { Study }
 import ./survey { Advice, Survey }
 import ./tree { Level, Tree }
 import ./walk { Threshold, Walk }
-
-pub table Stage | title: Str  | short_title: Str {
-  dividing      | "Tree"      | "Tree"
-  walking       | "Walk"      | "Walk"
-  comparing     | "Threshold" | "θ"
-  surveying     | "Survey"    | "Survey"
-}
+import ./zooms { Zooms }
+import ./stage
 
 pub type Dialog = closed | help | star_number(Text)
 
@@ -28,16 +22,14 @@ pub type App {
   pub readonly study: Study,
   pub readonly survey: Survey,
   pub readonly budget: Budget = :usual,
-  pub readonly stage: Stage = :dividing,
+  pub readonly stage: stage.Stage = :dividing,
   // Each stage keeps its own position.
   pub readonly level: Size = 0,
   bookmark: Bookmark = Bookmark.put_on(0),
   pub readonly rank: Size = 0,
   pub readonly survey_row: Size = 0,
-  // The zooms that were set by hand. The first three stages share one, and the survey has its own.
-  shared_zoom: Size? = none,
-  survey_zoom: Size? = none,
   pub readonly is_playing: Bool = false,
+  pub zooms: Zooms = Zooms.new(),
   pub dialog: Dialog = :closed,
 }
   // Neither the tree nor its levels are left over from other stars than the ones that are named.
@@ -73,8 +65,8 @@ pub fn App.tree(self) -> read Tree { @walk().tree.value }
 
 pub fn App.step(self) -> Size { @bookmark.step }
 
-pub fn App.open(edit self, stage: Stage) {
-  if stage != @stage { @survey_zoom = none }
+pub fn App.open(edit self, stage: stage.Stage) {
+  if stage != @stage { @zooms.change_stage() }
   (@stage, @is_playing) = (stage, false)
 }
 
@@ -199,55 +191,3 @@ pub fn App.advice(self) -> Advice? {
 pub fn App.take_advice(edit self) {
   if @advice() is some(advice) { @set_threshold(advice.threshold) }
 }
-
-// How many levels of squares the map can show at once.
-const levels_in_view = 3
-
-// Returns none while the map follows the steps by itself.
-pub fn App.fixed_zoom(self) -> Size? {
-  if @stage is :surveying { @survey_zoom } else { @shared_zoom }
-}
-
-fn App.fix_zoom(edit self, zoom: Size?) {
-  if @stage is :surveying { @survey_zoom = zoom } else { @shared_zoom = zoom }
-}
-
-// The chosen star is always in view.
-pub fn App.camera(self) -> Camera {
-  target = @walk().star().position()
-  field = @tree().root.square
-  if @fixed_zoom() is some(zoom) { return Camera.on(target, field, zoom) }
-
-  match @stage {
-    :dividing => {
-      // Once the chosen star is settled, the divisions are all elsewhere.
-      zoom = if @level <= @walk().own_depth() { max(@level - levels_in_view, 0) } else { 0 }
-      Camera.on(target, field, zoom)
-    }
-    :walking => @camera_for(@step(), levels_in_view - 1)
-    :comparing => if @ranked_step() is some(step) {
-      @camera_for(step, levels_in_view)
-    } else {
-      Camera.on(target, field, 0)
-    }
-    :surveying => Camera.on(target, field, 0)
-  }
-}
-
-// Takes in the step's square, and at least `context` levels around it.
-fn App.camera_for(self, step: Size, context: Size) -> Camera {
-  node = @walk().steps[step].node
-  Camera.framing(
-    @walk().star().position(),
-    node.square,
-    @tree().root.square,
-    max(node.depth - context, 0),
-  )
-}
-
-// Stops at the whole field, and just past the smallest square.
-pub fn App.zoom_by(edit self, change: i8) {
-  @fix_zoom((@camera().zoom + change).clamp(0, @levels.size))
-}
-
-pub fn App.follow(edit self) { @fix_zoom(none) }

@@ -2,7 +2,9 @@
 import extra/term_ui as ui
 import extra/tui { Frame, Style }
 import ./app { App }
+import ./camera { Camera }
 import ./catalog
+import ./framing
 import ./gravity { StarId, Stars }
 import ./model { Visit }
 import ./scatter { Recipe }
@@ -26,6 +28,8 @@ pub fn showing(stars: Stars) -> Screen {
 }
 
 pub fn loaded(text: Str) -> Screen { showing(catalog.parse(text)) }
+
+pub fn Screen.camera(self) -> Camera { framing.camera_of(@app) }
 
 fn Screen.frame_after(edit self, keys: Str) -> Frame {
   @session.send_keys(keys)

@@ -1,10 +1,12 @@
 // The map of the stars.
 import extra/term_ui as ui
 import extra/tui { Color, MouseEvent, Style }
-import ./app { App, Stage }
+import ./app { App }
+import ./framing
 import ./picking
 import ./plot { Plot, Projection, highlight }
 import ./walk { Step }
+import ./stage
 
 const waiting_color: Color = :numbered(255)
 const alone_color: Color = :numbered(83)
@@ -17,7 +19,7 @@ const chosen_color: Color = :numbered(207)
 const border = Style { dim: true }
 
 pub fn show(edit app: App) {
-  camera = app.camera()
+  camera = framing.camera_of(app)
   ui.panel(title(app, camera.zoom), width: :fill, height: :fill, border_style: border, () => {
     ui.with_size((columns, rows) => {
       projection = Projection { camera, columns, rows }
@@ -49,12 +51,12 @@ fn draw(app: App, projection: Projection) -> Plot {
 
 fn title(app: App, zoom: Size) -> Text {
   source = "{app.tree().stars.size.with_noun("star", "stars")} · {app.source.name()}"
-  if zoom == 0 and app.fixed_zoom() is none { return source }
+  if zoom == 0 and not framing.is_fixed(app) { return source }
   scale = if zoom <= 10 { "{1 << zoom}" } else { "2^{zoom}" }
-  "×{scale}{if app.fixed_zoom() is none { "" } else { " fixed" }} · {source}"
+  "×{scale}{if framing.is_fixed(app) { " fixed" } else { "" }} · {source}"
 }
 
-fn legend(stage: Stage) {
+fn legend(stage: stage.Stage) {
   entries: List<(Str, Color)> = match stage {
     :dividing => [("⠪ sharing", waiting_color), ("⠪ settled", alone_color)]
     :walking => [("⠪ to do", waiting_color), ("⠪ alone", alone_color), ("⠪ grouped", group_color)]

@@ -177,7 +177,7 @@ test "the tree's map has the squares of the levels so far, and the stars that th
   squares = model.visits(stars, 0, 0)
   for level in 0..screen.app.levels.size {
     parts = screen.look(if level == 0 { "1" } else { " " })
-    var picture = Picture(screen.app.camera(), squares)
+    var picture = Picture(screen.camera(), squares)
     for square in squares.filter(square => square.area.depth <= level) {
       if square.members.size == 1 {
         picture.color_stars(stars, square, "settled")
@@ -202,7 +202,7 @@ test "the walk's map has just the steps taken, and a line to this one's center o
   visits = model.visits(stars, case.chosen, case.twentieths)
   for at, visit in visits {
     parts = screen.look(if at == 0 { "2" } else { " " })
-    var picture = Picture(screen.app.camera(), visits)
+    var picture = Picture(screen.camera(), visits)
     picture.color_stars(stars, visits[0], "to do")
     picture.take_steps(stars, visits[..=at])
     picture.point_out(stars, star, visit)
@@ -221,7 +221,7 @@ test "the threshold's map numbers the five worst groups, and points out the sele
   worst = model.worst(visits)
   for selected, group in worst {
     parts = screen.look(if selected == 0 { "3" } else { " " })
-    var picture = Picture(screen.app.camera(), visits)
+    var picture = Picture(screen.camera(), visits)
     picture.take_steps(stars, visits)
     picture.point_out(stars, star, group)
     for rank, ranked in reverse worst.first_items(5) {
@@ -284,7 +284,7 @@ test "steps 6 and 27 of the opening scatter show their groups' stars" {
   members = screen.app.walk().steps[step - 1].node.members
   expect members.size == count
   for id in members {
-    (column, row) = place_of(screen.app.tree().stars[id].position(), screen.app.camera())
+    (column, row) = place_of(screen.app.tree().stars[id].position(), screen.camera())
     cell = parts.map[row].cells[column]
     expect cell.glyph == '+'
       or (cell.is_dots() and cell.style.color == color_named(parts, "grouped"))
@@ -294,7 +294,7 @@ test "steps 6 and 27 of the opening scatter show their groups' stars" {
 // The square's own stars are the only ones that may break its lines, and only if they're few.
 fn expect_heavy_square(take screen: Screen, step: Size) {
   (node, stars) = (screen.app.walk().steps[step].node, screen.app.tree().stars)
-  (map, camera) = (screen.look("").map, screen.app.camera())
+  (map, camera) = (screen.look("").map, screen.camera())
   shown = if node.members.size <= 10 { node.members } else { List<Size>() }
   places = shown.map(id => place_of(stars[id].position(), camera))
   block =
@@ -382,7 +382,7 @@ test "opening a square whose stars are at one place doesn't divide it" {
 }
 
 fn expect_click_at(take screen: Screen, place: Place) {
-  (camera, stars) = (screen.app.camera(), screen.app.tree().stars)
+  (camera, stars) = (screen.camera(), screen.app.tree().stars)
   in_cell = stars.filter(star => place_of(star.position(), camera) == place)
   candidates = if in_cell.is_empty() { stars } else { in_cell }
   middle = Vector {

@@ -1,7 +1,8 @@
 // How the screen is laid out, and what each key does.
 import extra/term_ui as ui
 import extra/tui { Run, Style }
-import ./app { App, Stage }
+import ./app { App }
+import ./framing
 import ./help
 import ./ledger { Tally }
 import ./numbers
@@ -12,6 +13,7 @@ import ./threshold_pane
 import ./tree_pane
 import ./walk_pane
 import ./widgets
+import ./stage
 
 const play_interval = 600ms
 
@@ -48,7 +50,7 @@ fn handle_keys(edit app: App) {
   if ui.is_pressed(:left) or ui.is_pressed(:backspace) { app.back() }
   if app.stage is :walking { handle_keys_on_last_step(edit app) }
   if ui.is_pressed(:char('p')) { app.play_or_pause() }
-  for stage in Stage.all {
+  for stage in stage.Stage.all {
     if ui.is_pressed(:char(key_of(stage))) { app.open(stage) }
   }
 
@@ -71,9 +73,9 @@ fn handle_keys(edit app: App) {
   if ui.is_pressed(:char('r')) { app.change_stars(:next_seed) }
   if ui.is_pressed(:char(']')) { app.change_stars(:more) }
   if ui.is_pressed(:char('[')) { app.change_stars(:fewer) }
-  if ui.is_pressed(:char('z')) { app.zoom_by(1) }
-  if ui.is_pressed(:char('x')) { app.zoom_by(-1) }
-  if ui.is_pressed(:char('c')) { app.follow() }
+  if ui.is_pressed(:char('z')) { framing.zoom_by(edit app, 1) }
+  if ui.is_pressed(:char('x')) { framing.zoom_by(edit app, -1) }
+  if ui.is_pressed(:char('c')) { framing.follow(edit app) }
   if ui.is_pressed(:char('?')) { app.dialog = :help }
   if ui.is_pressed(:char('q')) { ui.quit() }
 }
@@ -105,7 +107,7 @@ fn star_dialog(edit app: App, typed: Str) {
   })
 }
 
-fn key_of(stage: Stage) -> Char { Char('1' + u8(Int(stage))) }
+fn key_of(stage: stage.Stage) -> Char { Char('1' + u8(Int(stage))) }
 
 fn header(app: App) {
   status = "#{app.walk().chosen + 1}  θ = {app.walk().threshold}  {outcome(app.ledger().total)}"
@@ -121,8 +123,8 @@ fn header(app: App) {
   }))
 }
 
-fn tabs(current: Stage, title_of: fn(Stage) -> Text) -> List<Run> {
-  Stage.all.map(stage => Run {
+fn tabs(current: stage.Stage, title_of: fn(stage.Stage) -> Text) -> List<Run> {
+  stage.Stage.all.map(stage => Run {
     text: " {key_of(stage)} {title_of(stage)} ",
     style: Style { reverse: stage == current, bold: stage == current },
   })

@@ -72,7 +72,7 @@ test "the map follows the walk, and never loses the chosen star" {
   var text = screen.press("2")
   for _ in screen.app.walk().steps {
     expect map_of(text).contains("@")
-    deepest = max(deepest, screen.app.camera().zoom)
+    deepest = max(deepest, screen.camera().zoom)
     text = screen.press(" ")
   }
 
@@ -107,7 +107,7 @@ test "the survey's map starts on the whole field, and leaves the other stages' z
   var screen = generated(clumps)
   zoomed = screen.press("2zz")
   whole = screen.press_and_wait("4")
-  expect screen.app.camera().zoom == 0 and not whole.contains("fixed")
+  expect screen.camera().zoom == 0 and not whole.contains("fixed")
   expect screen.press("z4").contains("×2 fixed") and screen.press("c") == whole
   expect screen.press("z2") == zoomed and screen.press("4") == whole
 }
@@ -355,7 +355,7 @@ test "a click chooses the star under it" {
     if row > 1 and line.char_list().find('@') is some(column) {
       wanted = screen.app.walk().star().position()
       _ = screen.press("#1\r\x1b[<0;{column + 1};{row + 1}M\x1b[<0;{column + 1};{row + 1}m")
-      cell_height = screen.app.camera().span / 17.0
+      cell_height = screen.camera().span / 17.0
       expect screen.app.walk().star().position().distance_to(wanted) < cell_height
       return
     }
@@ -442,7 +442,7 @@ test "the chosen star is on the map at every stage and zoom, however close the n
   }
 
   // Then come the closest zooms that can be set by hand.
-  for _ in screen.app.levels { screen.app.zoom_by(1) }
+  for _ in screen.app.levels { framing.zoom_by(edit screen.app, 1) }
   for keys in ["", "x", "x"] { expect map_of(screen.press(keys)).contains("@") }
 }
 
