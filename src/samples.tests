@@ -21,3 +21,7 @@ pub fn powers(count: Size) -> Stars {
     Star { x: F64((id + 1).pow(2) % 1009), y: F64((id + 1).pow(3) % 1013), mass: 1.0 }
   })
 }
+
+// A file of three stars on a line. For star 1, the other two are in a square at s/d = 0.75, and as
+// a group they have an error of 25%. Star 2 has no net force.
+pub const three_in_line = "2 0 1\n4 0 2\n6 0 1"

@@ -1,5 +1,5 @@
-// Stage 4, as it's read off the screen. The cases with figures are the owner's, unless they say
-// otherwise.
+// Stage 4, as it's read off the screen. Figures that are written out came with the requirements,
+// unless their test says otherwise, so don't update them from what the program shows.
 import ./findings { Reading }
 import ./ledger { Tally }
 import ./model
@@ -40,8 +40,8 @@ fn Screen.advice_for_each_budget(edit self) -> List<Text> {
   advised
 }
 
-const case_3 = "2 0 1\n4 0 2\n6 0 1"
-const case_4 = "2 3\n9 5\n8 6\n4 7\n2 4"
+// The 99th percentile of these stars is lower from θ = 0.90 up than it is at 0.85.
+const falling_error = "2 3\n9 5\n8 6\n4 7\n2 4"
 
 test "the opening scatter's work and errors" {
   lines = generated(clumps).lines_after("4")
@@ -58,7 +58,7 @@ test "the opening scatter's work and errors" {
 }
 
 test "a star with no net force counts in the work, and not among the errors" {
-  var screen = surveyed(case_3)
+  var screen = surveyed(samples.three_in_line)
   lines = screen.lines_after("++++++")
   expect screen.listed() == ["1 25.0% 1", "3 0% 2"]
   expect lines.has("Work: 5 pulls, not 6") and lines.has("1 star has no net force")
@@ -95,7 +95,7 @@ test "a small net force far from the origin is still a force" {
 }
 
 test "the 99th percentile can fall as θ grows" {
-  var screen = surveyed(case_4)
+  var screen = surveyed(falling_error)
   expect screen.lines_after("---").has("99th percentile: 0.074%")
   for twentieths in 8..=40 {
     expect screen.lines_after("+")
@@ -167,8 +167,11 @@ test "b and t do nothing in the other stages" {
 }
 
 test "the advice is the highest θ that meets the budget along with every lower one" {
-  (stars, advised) =
-    each((case_3, "0.75 0.75 0.75"), (case_4, "0.35 0.35 2.00"), ("0 0\n1 0", "2.00 2.00 2.00"))
+  (stars, advised) = each(
+    (samples.three_in_line, "0.75 0.75 0.75"),
+    (falling_error, "0.35 0.35 2.00"),
+    ("0 0\n1 0", "2.00 2.00 2.00"),
+  )
 
   var screen = surveyed(stars)
   _ = screen.press(each("", "++++++", "+".repeat(30)))

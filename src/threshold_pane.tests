@@ -140,14 +140,14 @@ const no_groups = "There are no groups, so the force is exact."
 test "two stars are never told to raise the threshold, but three that it would group are" {
   pair = screens.loaded("0 0\n1 0").look("3{"+".repeat(each(0, 30))}").pane
   expect paragraph(pair[11..]) == no_groups
-  tied = screens.loaded("2 0 1\n4 0 2\n6 0 1").look("3+++++").pane
+  tied = screens.loaded(samples.three_in_line).look("3+++++").pane
   expect paragraph(tied[11..]) == "{no_groups} Press + to raise θ."
 }
 
-type FewStars = List<samples.GridStar> where 1 <= it.size <= 5
+type UpToFiveGridStars = List<samples.GridStar> where 1 <= it.size <= 5
 
 test "the pane says to press + just when there's no group, and pressing it brings one" (
-  grid: FewStars,
+  grid: UpToFiveGridStars,
   at: walk.Threshold,
 ) {
   var screen = screens.showing(samples.from_grid(grid))

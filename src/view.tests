@@ -119,10 +119,8 @@ test "changing the threshold changes the decision on the same square" {
   expect screen.press("+").contains("s/d = 0.448 < θ = 0.45: passes")
 }
 
-const pair_in_line = "2 0 1\n4 0 2\n6 0 1"
-
 test "+ and then - come back to a square that was the last step in between" {
-  var screen = loaded(pair_in_line)
+  var screen = loaded(samples.three_in_line)
   expect screen.press("2  ").contains("Step 3 of 5")
   expect screen.press("++++++").contains("Step 3 of 3")
   text = screen.press("-")
@@ -130,14 +128,14 @@ test "+ and then - come back to a square that was the last step in between" {
 }
 
 test "+ and then - leave a walk at its end, if that's where it was taken" {
-  var screen = loaded(pair_in_line)
+  var screen = loaded(samples.three_in_line)
   expect screen.press("2{end_key}").contains("Step 5 of 5")
   expect screen.press("++++++").contains("Step 3 of 3")
   expect screen.press("-").contains("Step 5 of 5")
 }
 
 test "+ and then - go from a star to the square of the group that took it in" {
-  var screen = loaded(pair_in_line)
+  var screen = loaded(samples.three_in_line)
   alone = screen.press("2   ")
   expect alone.contains("Step 4 of 5") and alone.contains("Star 2, mass")
   grouped = screen.press("++++++")
@@ -146,7 +144,7 @@ test "+ and then - go from a star to the square of the group that took it in" {
 }
 
 test "playing to the last step finishes the walk" {
-  var screen = loaded(pair_in_line)
+  var screen = loaded(samples.three_in_line)
   _ = screen.press("2++++++p")
   played = screen.wait(13)
   expect played.contains("Step 3 of 3") and played.contains("p play")
@@ -154,7 +152,7 @@ test "playing to the last step finishes the walk" {
 }
 
 test "a last step that θ or Enter led to only finishes the walk once the student steps on" {
-  var screen = loaded(pair_in_line)
+  var screen = loaded(samples.three_in_line)
   expect screen.press(each("2  ++++++", "2{end_key}++++++3\r")).contains("Step 3 of 3")
   (key, step) =
     each(("", 3), (" ", 5), ("\x1b[B", 5), ("\x1b[6~", 5), (end_key, 5), ("?{end_key}?", 3))
@@ -192,11 +190,11 @@ fn Screen.expect_place_kept(edit self, move: Move, is_finished: Bool) -> Bool {
   is_finished
 }
 
-type FewStars = List<samples.GridStar> where 2 <= it.size <= 5
+type TwoToFiveGridStars = List<samples.GridStar> where 2 <= it.size <= 5
 type Moves = List<Move> where it.size <= 3
 
 test "only stepping finishes a walk, and θ keeps any other on its square or the group around it" (
-  grid: FewStars,
+  grid: TwoToFiveGridStars,
   moves: Moves,
 ) {
   set_time_limit(120s)
@@ -274,7 +272,7 @@ test "the arrows and Home step as Space does, in each stage" {
 }
 
 test "= raises θ as + does, and Backspace steps back" {
-  var screen = loaded(pair_in_line)
+  var screen = loaded(samples.three_in_line)
   raised = screen.press("2======")
   expect raised.contains("#1  θ = 0.80") and raised.contains("error 25.0%")
   expect screen.press(end_key).contains("Step 3 of 3")

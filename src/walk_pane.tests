@@ -2,6 +2,7 @@
 import ./catalog
 import ./gravity { Star }
 import ./model { Visit, size_of }
+import ./samples
 import ./screens { Case, Parts, Row, cases, end_key }
 
 fn due_force(name: Str, force: Vector) -> Text {
@@ -185,7 +186,7 @@ test "a huge s/d keeps its power of ten in the list of steps" {
 
 test "a tie that floats can't hold exactly is still a tie" {
   // The pair's square has side 2, and its center of mass is 8/3 from star 1.
-  var screen = screens.loaded("2 0 1\n4 0 2\n6 0 1")
+  var screen = screens.loaded(samples.three_in_line)
   tied = screen.look("+++++2  ")
   expect tied.pane[..4].map(row => row.words()) == [
     "Step 3 of 5",
@@ -238,7 +239,7 @@ test "an opened square shows the figures that it has once a higher θ makes it a
 }
 
 test "a shortcut that wasn't taken adds no error and no group" {
-  var screen = screens.loaded("2 0 1\n4 0 2\n6 0 1")
+  var screen = screens.loaded(samples.three_in_line)
   shown = screen.look("2  ")
   expect shown.pane[0].words() == "Step 3 of 5"
   expect shortcut_rows(shown) == [
@@ -329,10 +330,10 @@ test "a center of mass that rounds onto the star, or all but, gives no false or 
   ]
 }
 
-type FewStars = List<Star> where 1 <= it.size <= 6
+type UpToSixStars = List<Star> where 1 <= it.size <= 6
 
 test "every opened square says that its shortcut wasn't taken, with nothing cut, for any stars" (
-  others: FewStars,
+  others: UpToSixStars,
 ) {
   set_time_limit(120s)
 

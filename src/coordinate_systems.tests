@@ -13,19 +13,19 @@ type Power = Int where -30 <= it <= 30
 data Offset { digits: i16, zeros: Zeros }
 type Zeros = Int where 0 <= it <= 9
 
-// A whole number n is written as (offset + n × unit) × 10^power.
-data Frame { x: Offset, y: Offset, unit: Digits, power: Power }
+// An origin and units. A whole number n is written as (offset + n × unit) × 10^power.
+data CoordinateSystem { x: Offset, y: Offset, unit: Digits, power: Power }
 
 const no_offset = Offset { digits: 0, zeros: 0 }
-const plain = Frame { x: no_offset, y: no_offset, unit: 1, power: 0 }
+const plain = CoordinateSystem { x: no_offset, y: no_offset, unit: 1, power: 0 }
 
-fn Frame.write(self, offset: Offset, n: Int) -> Text {
+fn CoordinateSystem.write(self, offset: Offset, n: Int) -> Text {
   "{Int(offset.digits) * 10.pow(offset.zeros) + n * @unit}e{@power}"
 }
 
 data Place { x: Int, y: Int, mass: Int = 1 }
 
-fn Frame.load(self, places: [Place]) -> Frozen<Tree> {
+fn CoordinateSystem.load(self, places: [Place]) -> Frozen<Tree> {
   lines = places.map(place => { "{@write(@x, place.x)} {@write(@y, place.y)} {place.mass}" })
 
   screens.loaded(lines.join("\n")).app.walk().tree
@@ -44,8 +44,8 @@ fn outline(tree: Frozen<Tree>, chosen: Size, threshold: Threshold) -> List<Text>
   lines
 }
 
-fn expect_same_walks(places: [Place], frame: Frame, threshold: Threshold) {
-  (written, whole) = (frame.load(places), plain.load(places))
+fn expect_same_walks(places: [Place], coordinates: CoordinateSystem, threshold: Threshold) {
+  (written, whole) = (coordinates.load(places), plain.load(places))
   for chosen in 0..places.size {
     expect outline(written, chosen, threshold) == outline(whole, chosen, threshold)
   }
@@ -55,27 +55,27 @@ fn place_of(star: GridStar) -> Place {
   Place { x: star.x, y: star.y, mass: 1 + star.extra_mass % 3 }
 }
 
-test "stars that tie, coincide and lie on lines have the same walks in any frame" (
+test "stars that tie, coincide and lie on lines have the same walks in any coordinates" (
   grid: samples.GridStars,
-  frame: Frame,
+  coordinates: CoordinateSystem,
   threshold: Threshold,
 ) {
-  expect_same_walks(grid.map(star => place_of(star)), frame, threshold)
+  expect_same_walks(grid.map(star => place_of(star)), coordinates, threshold)
 }
 
-type FewStars = List<GridStar> where 1 <= it.size <= 6
+type UpToSixGridStars = List<GridStar> where 1 <= it.size <= 6
 
-test "a star between mirrored ones has no net force in any frame" (
-  half: FewStars,
-  frame: Frame,
+test "a star between mirrored ones has no net force in any coordinates" (
+  half: UpToSixGridStars,
+  coordinates: CoordinateSystem,
   threshold: Threshold,
 ) {
   one_side = half.map(star => place_of(star))
   other_side = one_side.map(place => Place { ..place, x: -place.x, y: -place.y })
   places = [Place { x: 0, y: 0 }] + one_side + other_side
-  total = Ledger.new(Walk.new(frame.load(places), 0, threshold)).total
+  total = Ledger.new(Walk.new(coordinates.load(places), 0, threshold)).total
   expect total.error_share() is none
-  expect_same_walks(places, frame, threshold)
+  expect_same_walks(places, coordinates, threshold)
 }
 
 fn squares_of(tree: Tree) -> List<Text> {
@@ -84,8 +84,8 @@ fn squares_of(tree: Tree) -> List<Text> {
   squares
 }
 
-test "a star on a line goes east and north at every level down to 30, in any frame" (
-  frame: Frame,
+test "a star on a line goes east and north at every level down to 30, in any coordinates" (
+  coordinates: CoordinateSystem,
   x: u32,
   y: u32,
 ) {
@@ -94,5 +94,5 @@ test "a star on a line goes east and north at every level down to 30, in any fra
   (left, bottom) = (Int(x) % (side - 2), Int(y) % (side - 2))
   block = List.filled_by(9, at => Place { x: left + at % 3, y: bottom + at / 3 })
   places = block + [Place { x: 0, y: 0 }, Place { x: side, y: side }]
-  expect squares_of(frame.load(places).value) == squares_of(plain.load(places).value)
+  expect squares_of(coordinates.load(places).value) == squares_of(plain.load(places).value)
 }
