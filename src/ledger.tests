@@ -3,11 +3,10 @@ import ./gravity { StarId, Stars }
 import ./model
 import ./samples
 import ./scatter { Recipe, Shape }
-import ./tree { Tree }
 import ./walk { Threshold }
 
 fn ledger_of(stars: Stars, chosen: StarId, twentieths: Int) -> Ledger {
-  Ledger.new(Walk.new(Frozen.of(Tree.new(stars)), chosen, Threshold { twentieths }))
+  Ledger.new(samples.walk_of(stars, chosen, twentieths))
 }
 
 // Newton's law as a textbook writes it, using nothing of the program's.

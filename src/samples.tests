@@ -1,5 +1,7 @@
-// Stars for other modules' tests.
-import ./gravity { Coordinate, Star, Stars }
+// Stars for other modules' tests, and their trees and walks.
+import ./gravity { Coordinate, Star, StarId, Stars }
+import ./tree { Tree }
+import ./walk { Threshold, Walk }
 
 // Generated stars on a small grid, so that they often coincide or lie on a dividing line.
 pub type GridLine = Int where -8 <= it <= 8
@@ -25,3 +27,9 @@ pub fn powers(count: Size) -> Stars {
 // A file of three stars on a line. For star 1, the other two are in a square at s/d = 0.75, and as
 // a group they have an error of 25%. Star 2 has no net force.
 pub const three_in_line = "2 0 1\n4 0 2\n6 0 1"
+
+pub fn tree_of(stars: Stars) -> Frozen<Tree> { Frozen.of(Tree.new(stars)) }
+
+pub fn walk_of(stars: Stars, chosen: StarId, twentieths: Int) -> Walk {
+  Walk.new(tree_of(stars), chosen, Threshold { twentieths })
+}

@@ -16,6 +16,12 @@ pub const clumps = Recipe { shape: :clumps, count: 200, seed: 1 }
 pub const left_key = "\x1b[D"
 pub const end_key = "\x1b[F"
 
+// Returns the keys that go from the first threshold to this one.
+pub fn threshold_keys(twentieths: Int) -> Text {
+  key = if twentieths < 10 { "-" } else { "+" }
+  key.repeat((twentieths - 10).abs())
+}
+
 pub data Screen { app: App, session: ui.Session }
 
 pub fn Screen.new(take app: App) -> Screen { Screen { app, session: ui.Session.new((80, 24)) } }
@@ -89,6 +95,19 @@ pub fn bar_heights(rows: [Row]) -> List<Int> {
   })
 }
 
+// Returns how many eighths high an error's bar should be, on a log scale from 0.001% to 100%. It
+// has one for each mark that the error is above, and any error gets the first.
+pub fn due_error_bar(error: F64, rows: Size) -> Int {
+  eighths = 8 * rows
+  marks = List.filled_by(eighths, at => if at == 0 {
+    0.0
+  } else {
+    1e-5 * 1e5.pow(F64(at) / F64(eighths))
+  })
+
+  marks.count(mark => error > mark)
+}
+
 // `map` is without its border and its legend.
 pub data Parts { header: Row, map: List<Row>, legend: Row, pane: List<Row> }
 
@@ -126,10 +145,7 @@ pub fn Case.stars(self) -> Stars { scatter.generate(@recipe) }
 pub fn Case.visits(self) -> List<Visit> { model.visits(@stars(), @chosen, @twentieths) }
 
 // Returns the keys that go from the first star and threshold to these.
-pub fn Case.keys(self) -> Text {
-  shift = if @twentieths < 10 { "-" } else { "+" }
-  "#{@chosen + 1}\r{shift.repeat((@twentieths - 10).abs())}"
-}
+pub fn Case.keys(self) -> Text { "#{@chosen + 1}\r{threshold_keys(@twentieths)}" }
 
 // Gets there by keys, so that anything left over from the first star or threshold would show.
 pub fn Case.screen(self) -> Screen {

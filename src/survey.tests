@@ -6,10 +6,8 @@ import ./samples
 import ./scatter { Recipe }
 import ./walk { Threshold, Walk }
 
-fn started(stars: Stars) -> Survey { Survey.new(Frozen.of(Tree.new(stars))) }
-
 fn results_for(stars: Stars) -> List<Findings> {
-  var survey = started(stars)
+  var survey = Survey.new(samples.tree_of(stars))
   survey.advance(survey.size())
   (survey.results else panic("one batch has all of the stars")).value
 }
@@ -20,7 +18,7 @@ test "there are no results until the last star, and the batches make no differen
 ) {
   stars = samples.from_grid(grid)
   batch = 1 + Int(extra % 7)
-  var survey = started(stars)
+  var survey = Survey.new(samples.tree_of(stars))
   for done in 0..stars.size by batch {
     expect survey.done() == done and not survey.is_whole() and survey.results is none
     survey.advance(batch)
@@ -36,7 +34,7 @@ test "each star is listed with its own walk's error and pulls, unless it has no 
   at: Threshold,
 ) {
   stars = samples.from_grid(grid)
-  (tree, findings) = (Frozen.of(Tree.new(stars)), results_for(stars)[at.twentieths])
+  (tree, findings) = (samples.tree_of(stars), results_for(stars)[at.twentieths])
   totals = List.filled_by(stars.size, star => Ledger.new(Walk.new(tree, star, at)).total)
   for star, total in totals {
     listed = findings.list.filter(listing => listing.star == star)

@@ -184,14 +184,12 @@ test "each θ's bar stands as high as its 99th percentile, and is hatched if tha
   errors =
     List.filled_by(41, twentieths => model.percentile(model.survey(case.stars(), twentieths), 99))
 
-  // A bar has an eighth for each of these marks that the error is above.
-  marks = List.filled_by(40, mark => if mark == 0 { 0.0 } else { 1e-5 * 1e5.pow(F64(mark) / 40.0) })
   var screen = case.screen()
   _ = screen.press_and_wait("4")
   for (keys, budget) in [("", 0.01), ("b", 0.001), ("b", 0.1)] {
     pane = screen.look(keys).pane
     expect pane[8].words() == "Log scale, 0.001% to 100% ▒ over budget"
-    expect bar_heights(pane[9..14]) == errors.map(error => marks.count(mark => error > mark))
+    expect bar_heights(pane[9..14]) == errors.map(error => screens.due_error_bar(error, rows: 5))
     for twentieths, cell in pane[13].cells {
       is_over = errors[twentieths] > budget
       color: Color = if twentieths == case.twentieths {

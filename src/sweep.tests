@@ -4,7 +4,7 @@ import ./scatter { Recipe }
 import ./walk { Walk }
 
 fn expect_totals_of_walks(stars: Stars) {
-  tree = Frozen.of(Tree.new(stars))
+  tree = samples.tree_of(stars)
   for chosen in 0..min(stars.size, 8) {
     expect totals(tree, chosen) == List.filled_by(41, twentieths => {
       Ledger.new(Walk.new(tree, chosen, Threshold { twentieths })).total

@@ -22,11 +22,7 @@ test "each threshold's bar stands as high as its error, on a log scale from 0.00
   case = each(cases)
   heights = bar_heights(case.screen().look("3").pane[5..8])
   for twentieths, sum in sums_by_threshold(case) {
-    // A bar has an eighth for each of these marks that the error is above. Any error gets the
-    // first.
-    marks =
-      List.filled_by(24, mark => if mark == 0 { 0.0 } else { 1e-5 * 1e5.pow(F64(mark) / 24.0) })
-    expect heights[twentieths] == marks.count(mark => sum.share(sum.error) > mark)
+    expect heights[twentieths] == screens.due_error_bar(sum.share(sum.error), rows: 3)
   }
 }
 
@@ -151,8 +147,7 @@ test "the pane says to press + just when there's no group, and pressing it bring
   at: walk.Threshold,
 ) {
   var screen = screens.showing(samples.from_grid(grid))
-  shift = if at.twentieths < 10 { "-" } else { "+" }
-  text = paragraph(screen.look("3{shift.repeat((at.twentieths - 10).abs())}").pane)
+  text = paragraph(screen.look("3{screens.threshold_keys(at.twentieths)}").pane)
   has_groups = screen.app.ledger().total.groups > 0
   _ = screen.press("+".repeat(walk.max_twentieths))
   gains_groups = not has_groups and screen.app.ledger().total.groups > 0

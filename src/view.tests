@@ -8,7 +8,6 @@ import ./samples
 import ./scatter { Recipe }
 import ./screens { Screen, clumps, end_key, generated, left_key, loaded, showing }
 import ./source { Source, StarFile }
-import ./tree { Tree }
 import ./walk { Walk }
 
 test "each step divides the stars one level further" {
@@ -540,7 +539,7 @@ fn Screen.explore(edit self, choices: Choices) {
     text = @press(any_key[Int(choice) % any_key.size])
     shown = @app.walk()
     fresh =
-      Ledger.new(Walk.new(Frozen.of(Tree.new(@app.source.stars())), shown.chosen, shown.threshold))
+      Ledger.new(Walk.new(samples.tree_of(@app.source.stars()), shown.chosen, shown.threshold))
     expect @app.ledger().entries == fresh.entries and @app.levels == fresh.walk.tree.levels()
     expect text.contains("#{shown.chosen + 1}  θ = {shown.threshold}") and not text.contains("NaN")
     if @app.findings() is some(found) {

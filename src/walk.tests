@@ -1,10 +1,6 @@
 import ./gravity { Stars }
 import ./numbers
-import ./samples
-
-fn walk_of(stars: Stars, chosen: StarId, twentieths: Int) -> Walk {
-  Walk.new(Frozen.of(Tree.new(stars)), chosen, Threshold { twentieths })
-}
+import ./samples { walk_of }
 
 fn Walk.outline(self) -> Text {
   words = @steps.map(step => match step.decision {
