@@ -5,12 +5,12 @@ import ./gravity { StarId }
 import ./ledger { Ledger }
 import ./picking { Direction }
 import ./source { Change, Source }
+import ./stage { Stage }
 import ./study { Study }
 import ./survey { Advice, Survey }
 import ./tree { Level, Tree }
 import ./walk { Threshold, Walk }
 import ./zooms { Zooms }
-import ./stage
 
 pub type Dialog = closed | help | star_number(Text)
 
@@ -22,7 +22,7 @@ pub type App {
   pub readonly study: Study,
   pub readonly survey: Survey,
   pub readonly budget: Budget = :usual,
-  pub readonly stage: stage.Stage = :dividing,
+  pub readonly stage: Stage = :dividing,
   // Each stage keeps its own position.
   pub readonly level: Size = 0,
   bookmark: Bookmark = Bookmark.put_on(0),
@@ -65,7 +65,7 @@ pub fn App.tree(self) -> read Tree { @walk().tree.value }
 
 pub fn App.step(self) -> Size { @bookmark.step }
 
-pub fn App.open(edit self, stage: stage.Stage) {
+pub fn App.open(edit self, stage: Stage) {
   if stage != @stage { @zooms.change_stage() }
   (@stage, @is_playing) = (stage, false)
 }

@@ -5,8 +5,8 @@ import ./app { App }
 import ./framing
 import ./picking
 import ./plot { Plot, Projection, highlight }
+import ./stage { Stage }
 import ./walk { Step }
-import ./stage
 
 const waiting_color: Color = :numbered(255)
 const alone_color: Color = :numbered(83)
@@ -56,7 +56,7 @@ fn title(app: App, zoom: Size) -> Text {
   "×{scale}{if framing.is_fixed(app) { " fixed" } else { "" }} · {source}"
 }
 
-fn legend(stage: stage.Stage) {
+fn legend(stage: Stage) {
   entries: List<(Str, Color)> = match stage {
     :dividing => [("⠪ sharing", waiting_color), ("⠪ settled", alone_color)]
     :walking => [("⠪ to do", waiting_color), ("⠪ alone", alone_color), ("⠪ grouped", group_color)]

@@ -8,12 +8,12 @@ import ./ledger { Tally }
 import ./numbers
 import ./picking
 import ./sky
+import ./stage { Stage }
 import ./survey_pane
 import ./threshold_pane
 import ./tree_pane
 import ./walk_pane
 import ./widgets
-import ./stage
 
 const play_interval = 600ms
 
@@ -50,7 +50,7 @@ fn handle_keys(edit app: App) {
   if ui.is_pressed(:left) or ui.is_pressed(:backspace) { app.back() }
   if app.stage is :walking { handle_keys_on_last_step(edit app) }
   if ui.is_pressed(:char('p')) { app.play_or_pause() }
-  for stage in stage.Stage.all {
+  for stage in Stage.all {
     if ui.is_pressed(:char(key_of(stage))) { app.open(stage) }
   }
 
@@ -107,7 +107,7 @@ fn star_dialog(edit app: App, typed: Str) {
   })
 }
 
-fn key_of(stage: stage.Stage) -> Char { Char('1' + u8(Int(stage))) }
+fn key_of(stage: Stage) -> Char { Char('1' + u8(Int(stage))) }
 
 fn header(app: App) {
   status = "#{app.walk().chosen + 1}  θ = {app.walk().threshold}  {outcome(app.ledger().total)}"
@@ -123,8 +123,8 @@ fn header(app: App) {
   }))
 }
 
-fn tabs(current: stage.Stage, title_of: fn(stage.Stage) -> Text) -> List<Run> {
-  stage.Stage.all.map(stage => Run {
+fn tabs(current: Stage, title_of: fn(Stage) -> Text) -> List<Run> {
+  Stage.all.map(stage => Run {
     text: " {key_of(stage)} {title_of(stage)} ",
     style: Style { reverse: stage == current, bold: stage == current },
   })
