@@ -2,7 +2,7 @@
 // one in small whole numbers, which floats hold exactly.
 import ./ledger { Ledger }
 import ./samples { GridStar }
-import ./screens
+import ./screens { end_key }
 import ./tree { Tree }
 import ./walk { Threshold, Walk }
 
@@ -95,4 +95,13 @@ test "a star on a line goes east and north at every level down to 30, in any coo
   block = List.filled_by(9, at => Place { x: left + at % 3, y: bottom + at / 3 })
   places = block + [Place { x: 0, y: 0 }, Place { x: side, y: side }]
   expect squares_of(coordinates.load(places).value) == squares_of(plain.load(places).value)
+}
+
+test "stars that are far out along one axis have the tree and the map that they have at 0" {
+  var far = screens.loaded("1e20 0\n1e20 1\n1e20 3"), near = screens.loaded("0 0\n0 1\n0 3")
+  expect far.press("").contains("Level 0 of 2")
+  for keys in [end_key, "2#3\r+++", end_key] { expect far.press(keys) == near.press(keys) }
+  text = far.press("")
+  expect text.contains("s/d = 0.600 < θ = 0.65: passes") and text.contains("error 11.4%")
+  expect screens.loaded("1e20 5\n1e20 5").press("").contains("2 stars")
 }

@@ -52,6 +52,16 @@ pub fn Screen.tick(edit self) -> Text {
   @press("")
 }
 
+// Lets tenths of a second pass, a frame at a time.
+pub fn Screen.wait(edit self, tenths: Size) -> Text {
+  for _ in 0..tenths {
+    @session.advance(100ms)
+    _ = @press("")
+  }
+
+  @press("")
+}
+
 // Types the keys, and returns the text on the screen once any survey that's running is whole.
 pub fn Screen.press_and_wait(edit self, keys: Str) -> Text {
   var text = @press(keys)
@@ -128,6 +138,13 @@ pub fn Screen.look(edit self, keys: Str) -> Parts {
     legend: Row { cells: rows[rows.size - 3][1..pane_left - 2] },
     pane: rows[1..rows.size - 1].map(row => Row { cells: row[pane_left..] }),
   }
+}
+
+// Returns the part of the screen that the map takes, without its title and its legend.
+pub fn map_of(text: Str) -> Text {
+  text.lines()[2..21]
+    .map(line => line.char_list().first_items(38).map(char => "{char}").join(""))
+    .join("\n")
 }
 
 // Stars, a chosen one and a threshold, which can be put on the screen and given to the model.

@@ -1,4 +1,5 @@
-// At every step, each cell of the map is compared with what the model puts there.
+// At every step, each cell of the map is compared with what the model puts there. The heavy square,
+// the legend and clicks come after that. Where the map looks is tested in framing.tests.
 import ./camera { Camera }
 import ./gravity { Star, Stars }
 import ./model { Area, Visit }
@@ -266,6 +267,11 @@ test "the survey's map has the whole field, the stars over the budget and the se
   }
 }
 
+test "a square that's being tested is pointed out" {
+  map = screens.map_of(screens.generated(screens.clumps).press("2   "))
+  expect map.contains("┏") and map.contains("┛") and map.contains("+")
+}
+
 test "a group's stars show on the heavy square's sides and corners" {
   // The square runs from column 18 to 35, and from row 1 to 9.
   (file, places) =
@@ -379,6 +385,27 @@ test "opening a square whose stars are at one place doesn't divide it" {
   inside =
     opening.map.filter_map(row => row.text().split_text("┃").get(1).map(part => "{part}")).join("")
   expect not inside.is_empty() and not inside.contains("─") and not inside.contains("│")
+}
+
+test "a click chooses the star under it" {
+  var screen = screens.generated(Recipe { ..screens.clumps, count: 12 })
+  for row, line in screen.press("#{each(2..=12)}\r").lines()[..21] {
+    if row > 1 and line.char_list().find('@') is some(column) {
+      wanted = screen.app.walk().star().position()
+      _ = screen.press("#1\r\x1b[<0;{column + 1};{row + 1}M\x1b[<0;{column + 1};{row + 1}m")
+      cell_height = screen.camera().span / 17.0
+      expect screen.app.walk().star().position().distance_to(wanted) < cell_height
+      return
+    }
+  }
+
+  panic("the chosen star isn't on the map")
+}
+
+test "a click chooses the star in its cell, though one next door is nearer to the cell's middle" {
+  // A cell is 1 wide and 2 tall. Star 3 is in a corner of its own, and star 4 is just east of it.
+  var screen = screens.loaded("-17 -17\n17 17\n0.1 0.9\n1.1 0")
+  expect screen.press("\x1b[<0;20;12M\x1b[<0;20;12m").contains("#3  θ")
 }
 
 fn expect_click_at(take screen: Screen, place: Place) {

@@ -1,5 +1,5 @@
 import ./model
-import ./screens { cases }
+import ./screens { cases, end_key }
 
 test "each level lists its side, its squares and the stars that it settles" {
   case = each(cases)
@@ -25,4 +25,14 @@ test "each level lists its side, its squares and the stars that it settles" {
       expect explained.contains(". {sharing} stars still share one")
     }
   }
+}
+
+test "each step divides the stars one level further" {
+  var screen = screens.generated(screens.clumps)
+  whole = screen.press("")
+  expect whole.contains("One square holds all 200 stars") and not whole.contains("┼")
+  divided = screen.press("  ")
+  expect divided.contains("Level 2 of") and divided.contains("┼")
+  expect screen.press(screens.left_key.repeat(3)) == whole
+  expect screen.press(end_key).contains("The tree is finished")
 }

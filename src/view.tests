@@ -6,110 +6,9 @@ import ./ledger { Ledger }
 import ./model
 import ./samples
 import ./scatter { Recipe }
-import ./screens { Screen, clumps, end_key, generated, left_key, loaded, showing }
+import ./screens { Screen, clumps, end_key, generated, left_key, loaded, map_of, showing }
 import ./source { Source, StarFile }
 import ./walk { Walk }
-
-test "each step divides the stars one level further" {
-  var screen = generated(clumps)
-  whole = screen.press("")
-  expect whole.contains("One square holds all 200 stars") and not whole.contains("┼")
-  divided = screen.press("  ")
-  expect divided.contains("Level 2 of") and divided.contains("┼")
-  expect screen.press(left_key.repeat(3)) == whole
-  expect screen.press(end_key).contains("The tree is finished")
-}
-
-test "the walk ends with every other star counted" {
-  var screen = generated(clumps)
-  first = screen.press("2")
-  expect first.contains("Step 1 of") and first.contains("Open it: it holds the chosen star")
-  expect first.contains("So far 0 of 199 in 0 pulls")
-  expect screen.press(end_key).contains("So far 199 of 199")
-}
-
-// Returns the number that follows `label`.
-fn number_after(text: Str, label: Str) -> F64 {
-  (_, some(rest)) = text.cut_text(label) else panic("{label} isn't on the screen")
-  word = rest.words().first() else panic("nothing follows {label}")
-  word.trim_chars(ascii_set(",:")).to_float() else panic("{word} isn't a number")
-}
-
-test "a square is one mass just when the test on the screen passes, unless it's the star's own" {
-  var screen = generated(Recipe { ..clumps, shape: each(scatter.Shape.all) }), groups = 0
-  var text = screen.press("2")
-  for _ in screen.app.walk().steps {
-    is_group = text.contains("treat it as one mass")
-    groups += Int(is_group)
-    if text.contains("s/d = ") {
-      ratio = number_after(text, "s/d = ")
-      expect (number_after(text, " s=") / number_after(text, ", d=")).is_near(
-        ratio,
-        0.002 * (1.0 + ratio),
-      )
-      expect text.contains(": passes") == (ratio < number_after(text, "θ = "))
-      expect is_group == (text.contains(": passes") and not text.contains("holds the chosen star"))
-    } else {
-      expect not is_group
-    }
-
-    text = screen.press(" ")
-  }
-
-  expect groups > 0 and groups == screen.app.ledger().total.groups
-}
-
-// Returns the part of the screen that the map takes, without its title and its legend.
-fn map_of(text: Str) -> Text {
-  text.lines()[2..21]
-    .map(line => line.char_list().first_items(38).map(char => "{char}").join(""))
-    .join("\n")
-}
-
-test "the map follows the walk, and never loses the chosen star" {
-  var screen = generated(Recipe { ..clumps, shape: each(scatter.Shape.all) }), deepest = 0
-  var text = screen.press("2")
-  for _ in screen.app.walk().steps {
-    expect map_of(text).contains("@")
-    deepest = max(deepest, screen.camera().zoom)
-    text = screen.press(" ")
-  }
-
-  expect deepest > 0
-}
-
-test "a square that's being tested is pointed out" {
-  map = map_of(generated(clumps).press("2   "))
-  expect map.contains("┏") and map.contains("┛") and map.contains("+")
-}
-
-test "a zoom that's set by hand stays until it's cleared" {
-  var screen = generated(clumps)
-  following = screen.press("2")
-  expect screen.press("zzzx ").contains("×4 fixed")
-  expect screen.press("c{left_key}") == following
-}
-
-test "the zoom is given as a power past ×1024, and stops just past the tree's last level" {
-  var screen = loaded("0 0\n1 0\n4096 0")
-  following = screen.press("")
-  expect following.contains("Level 0 of 12") and not following.contains("fixed")
-  expect screen.press("z".repeat(10)).contains(" ×1024 fixed · 3 stars")
-  expect screen.press("z").contains(" ×2^11 fixed · 3 stars")
-  closest = screen.press("zz")
-  expect closest.contains(" ×2^13 fixed · 3 stars") and screen.press("zz") == closest
-  expect screen.press("c") == following
-  expect screen.press("x").contains(" ×1 fixed · 3 stars")
-}
-
-test "the survey's map starts on the whole field, and leaves the other stages' zoom alone" {
-  var screen = generated(clumps)
-  zoomed = screen.press("2zz")
-  whole = screen.press_and_wait("4")
-  expect screen.camera().zoom == 0 and not whole.contains("fixed")
-  expect screen.press("z4").contains("×2 fixed") and screen.press("c") == whole
-  expect screen.press("z2") == zoomed and screen.press("4") == whole
-}
 
 test "changing the threshold changes the decision on the same square" {
   var screen = generated(clumps)
@@ -346,118 +245,11 @@ test "w, a, s and d move to a star in that direction" {
   expect (end.x - start.x) * x + (end.y - start.y) * y > 0.0
 }
 
-test "a click chooses the star under it" {
-  var screen = generated(Recipe { ..clumps, count: 12 })
-  for row, line in screen.press("#{each(2..=12)}\r").lines()[..21] {
-    if row > 1 and line.char_list().find('@') is some(column) {
-      wanted = screen.app.walk().star().position()
-      _ = screen.press("#1\r\x1b[<0;{column + 1};{row + 1}M\x1b[<0;{column + 1};{row + 1}m")
-      cell_height = screen.camera().span / 17.0
-      expect screen.app.walk().star().position().distance_to(wanted) < cell_height
-      return
-    }
-  }
-
-  panic("the chosen star isn't on the map")
-}
-
-test "a click chooses the star in its cell, though one next door is nearer to the cell's middle" {
-  // A cell is 1 wide and 2 tall. Star 3 is in a corner of its own, and star 4 is just east of it.
-  var screen = loaded("-17 -17\n17 17\n0.1 0.9\n1.1 0")
-  expect screen.press("\x1b[<0;20;12M\x1b[<0;20;12m").contains("#3  θ")
-}
-
-test "a group's forces, worked out by hand" {
-  // Two stars of mass 1 at distances 6 and 8 become a mass of 2 at distance 7.
-  text = loaded("0 0\n6 0\n8 0").press("2++{end_key}")
-  expect text.contains("3 stars · mine.txt") and text.contains("2 stars, s=4.000, d=7.000")
-  expect text.contains("s/d = 0.571 < θ = 0.60: passes")
-  expect text.contains("one mass    0.04082          0    0.04082")
-  expect text.contains("exact       0.04340          0    0.04340")
-  expect text.contains("error     -0.002586          0   0.002586")
-  expect text.contains("5.96% of its pull") and text.contains("saved 50.0%  error 5.96%")
-}
-
-test "the star's own square is opened even when it passes" {
-  text = loaded("0 0 1\n10 10 99").press("2+++++")
-  expect text.contains("θ = 0.75: passes") and text.contains("Open it: it holds the chosen star")
-}
-
-test "a lone star, and stars at one place" {
-  expect loaded("5 5").press("2").contains("a star never pulls on itself")
-  var twins = loaded("5 5\n5 5")
-  expect twins.press("2").contains("s/d = ∞ ≥ θ")
-  expect twins.press(end_key).contains("It's at the very same place")
-}
-
-test "a lone place is on the map, however far out it is" {
-  text = loaded(each("3e20 -1e20", "0 1e50\n0 1e50", "1e50 1e50\n1e50 1e50")).press(each("1", "2"))
-  expect map_of(text).contains("@") and not text.contains("s=0,")
-}
-
-test "stars that are far out along one axis have the tree and the map that they have at 0" {
-  var far = loaded("1e20 0\n1e20 1\n1e20 3"), near = loaded("0 0\n0 1\n0 3")
-  expect far.press("").contains("Level 0 of 2")
-  for keys in [end_key, "2#3\r+++", end_key] { expect far.press(keys) == near.press(keys) }
-  text = far.press("")
-  expect text.contains("s/d = 0.600 < θ = 0.65: passes") and text.contains("error 11.4%")
-  expect loaded("1e20 5\n1e20 5").press("").contains("2 stars")
-}
-
-test "the chosen star is on the map, though no float lies between it and the other" {
-  expect map_of(loaded("0.9999999999999999 0\n1 0").press("")).contains("@")
-}
-
-// Returns the coordinate that's `count` floats nearer to 1.
-fn floats_from(start: Coordinate, count: Size) -> Coordinate {
-  var moved = start
-  if start != 0.0 {
-    for _ in 0..count { moved = Coordinate.of(moved.nextafter(1.0)) else moved }
-  }
-
-  moved
-}
-
-type FewFloats = Int where 0 <= it <= 5
-
-test "the chosen star is on the map at every stage and zoom, however close the next one is" (
-  star: Star,
-  across: FewFloats,
-  up: FewFloats,
-  far: Star?,
-) {
-  set_time_limit(120s)
-  var stars: Stars = [
-    star,
-    Star { ..star, x: floats_from(star.x, across), y: floats_from(star.y, up) },
-  ]
-  if far is some(other) { stars.push(other) }
-  var screen = showing(stars)
-  _ = screen.press(each("", "n"))
-  for keys in ["1", end_key, "2", " ", end_key, "4", "z", "3", "z", "z", "z"] {
-    expect map_of(screen.press_and_wait(keys)).contains("@")
-  }
-
-  // Then come the closest zooms that can be set by hand.
-  for _ in screen.app.levels { framing.zoom_by(edit screen.app, 1) }
-  for keys in ["", "x", "x"] { expect map_of(screen.press(keys)).contains("@") }
-}
-
 test "new stars start a new walk at the same threshold" {
   var screen = generated(clumps)
   text = screen.press("2+#200\r{end_key}gr[")
   expect text.contains("100 stars · spiral, seed 2") and text.contains("#1  θ = 0.55")
   expect text.contains("Step 1 of") and text.contains("0 of 99")
-}
-
-// Lets time pass, a frame at a time.
-fn Screen.wait(edit self, tenths: Size) -> Text {
-  for _ in 0..tenths {
-    @session.advance(100ms)
-    _ = @press("")
-  }
-
-  @press("")
 }
 
 test "play goes on until a step by hand or the end, and then starts again" {

@@ -1,8 +1,10 @@
-// At every step, each row of the pane is compared with what the model works out.
+// Stage 2. At every step, each row of the pane is compared with what the model works out. Cases
+// whose answers are known come after that.
 import ./catalog
 import ./gravity { Star }
 import ./model { Visit, size_of }
 import ./samples
+import ./scatter { Recipe }
 import ./screens { Case, Parts, Row, cases, end_key }
 
 fn due_force(name: Str, force: Vector) -> Text {
@@ -122,6 +124,57 @@ test "the cases have every kind of step, and an own square that passes" {
   }))
 }
 
+test "the walk ends with every other star counted" {
+  var screen = screens.generated(screens.clumps)
+  first = screen.press("2")
+  expect first.contains("Step 1 of") and first.contains("Open it: it holds the chosen star")
+  expect first.contains("So far 0 of 199 in 0 pulls")
+  expect screen.press(end_key).contains("So far 199 of 199")
+}
+
+// Returns the number that follows `label`.
+fn number_after(text: Str, label: Str) -> F64 {
+  (_, some(rest)) = text.cut_text(label) else panic("{label} isn't on the screen")
+  word = rest.words().first() else panic("nothing follows {label}")
+  word.trim_chars(ascii_set(",:")).to_float() else panic("{word} isn't a number")
+}
+
+test "a square is one mass just when the test on the screen passes, unless it's the star's own" {
+  var screen = screens.generated(Recipe { ..screens.clumps, shape: each(scatter.Shape.all) })
+  var groups = 0
+  var text = screen.press("2")
+  for _ in screen.app.walk().steps {
+    is_group = text.contains("treat it as one mass")
+    groups += Int(is_group)
+    if text.contains("s/d = ") {
+      ratio = number_after(text, "s/d = ")
+      expect (number_after(text, " s=") / number_after(text, ", d=")).is_near(
+        ratio,
+        0.002 * (1.0 + ratio),
+      )
+      expect text.contains(": passes") == (ratio < number_after(text, "θ = "))
+      expect is_group == (text.contains(": passes") and not text.contains("holds the chosen star"))
+    } else {
+      expect not is_group
+    }
+
+    text = screen.press(" ")
+  }
+
+  expect groups > 0 and groups == screen.app.ledger().total.groups
+}
+
+test "a group's forces, worked out by hand" {
+  // Two stars of mass 1 at distances 6 and 8 become a mass of 2 at distance 7.
+  text = screens.loaded("0 0\n6 0\n8 0").press("2++{end_key}")
+  expect text.contains("3 stars · mine.txt") and text.contains("2 stars, s=4.000, d=7.000")
+  expect text.contains("s/d = 0.571 < θ = 0.60: passes")
+  expect text.contains("one mass    0.04082          0    0.04082")
+  expect text.contains("exact       0.04340          0    0.04340")
+  expect text.contains("error     -0.002586          0   0.002586")
+  expect text.contains("5.96% of its pull") and text.contains("saved 50.0%  error 5.96%")
+}
+
 test "a single star's force and the sum, worked out by hand" {
   // Star 2 pulls with 25/5². Stars 3 and 4 pull with 1/6² + 1/8², or as one mass with 2/7².
   var screen = screens.loaded("0 0 1\n0 -5 25\n6 0 1\n8 0 1")
@@ -144,6 +197,18 @@ test "a tie reads as failing, and opens the square" {
     "s/d = 0.500 ≥ θ = 0.50: fails",
     "Open it: too wide for its distance.",
   ]
+}
+
+test "a lone star, and stars at one place" {
+  expect screens.loaded("5 5").press("2").contains("a star never pulls on itself")
+  var twins = screens.loaded("5 5\n5 5")
+  expect twins.press("2").contains("s/d = ∞ ≥ θ")
+  expect twins.press(end_key).contains("It's at the very same place")
+}
+
+test "the star's own square is opened even when it passes" {
+  text = screens.loaded("0 0 1\n10 10 99").press("2+++++")
+  expect text.contains("θ = 0.75: passes") and text.contains("Open it: it holds the chosen star")
 }
 
 const self_pull: [u8] = embed "../samples/self-pull.txt"
