@@ -3,7 +3,7 @@ import ./gravity { Star, Stars }
 import ./model { size_of }
 import ./samples
 import ./scatter { Recipe }
-import ./screens { Case, Row, bar_heights, cases }
+import ./screens { Case, Row, bar_heights, cases, end_key }
 import ./walk
 
 fn sums_by_threshold(case: Case) -> List<model.Sum> {
@@ -75,6 +75,37 @@ test "the two shares, worked out by hand" {
   // The pair's error is 1/6² + 1/8² - 2/7², beside its pull of 0.0434 and a net force of 1.001.
   pane = screens.loaded("0 0 1\n0 -5 25\n6 0 1\n8 0 1").look("3++").pane
   expect pane[12].words() == "1 2 0.571 5.96% 0.26%"
+}
+
+test "the worst group is on the map, and Enter goes to its step in the walk" {
+  var screen = screens.generated(screens.clumps)
+  text = screen.press("3")
+  expect text.contains("Work: 37 pulls, not 199") and text.contains("Error: 0.77% of the net")
+  expect screens.map_of(text).contains("1")
+  worst =
+    screen.app.ledger().entries.max_by(entry => entry.added.error.length()) else panic("no steps")
+  share = numbers.percent(screen.app.ledger().total.share(worst.added.error))
+  expect screen.press("\r").contains("of its pull, {share} of the net")
+}
+
+test "Enter goes to the selected group's step, and does nothing in the other stages" {
+  var screen = screens.generated(screens.clumps)
+  third = model.worst(model.visits(screen.app.tree().stars, 0, 10))[2]
+  expect screen.press("3  \r").contains("treat it as one mass")
+  expect screen.app.walk().steps[screen.app.step()].node.members == third.members
+  elsewhere = screen.press(each("1", " "))
+  expect screen.press("\r") == elsewhere
+}
+
+test "another star or threshold has its own worst group selected" {
+  change = each("n", "+", "-", "r")
+  expect screens.generated(screens.clumps).press("3{end_key}{change}")
+    == screens.generated(screens.clumps).press("3{change}")
+}
+
+test "with no groups there's nothing to rank or to go to" {
+  var screen = screens.generated(screens.clumps)
+  expect screen.press("3  {"-".repeat(10)} \r").contains("There are no groups")
 }
 
 const no_chart = "The net force is zero, so the error can't be charted as a share of it."

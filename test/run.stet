@@ -1,6 +1,6 @@
 // Runs the built program, PROGRAM, on a terminal of its own. It goes through the four stages with
 // 100,000 stars from a file, types during a survey, and walks a million from a file and a million
-// that are generated. Whole screens are tested in src/view.tests.
+// that are generated. Whole screens are tested in src/, by way of screens.tests.
 import exec
 import io
 import net
