@@ -1,10 +1,10 @@
 // The keys that step, play, generate stars and choose one, and then the layout of the whole screen.
 // Each pane, the map, the zoom, the help and the walk's place are tested beside their own code.
 import ./catalog
-import ./gravity { Coordinate, Star, Stars }
+import ./gravity { Stars }
 import ./samples
 import ./scatter { Recipe }
-import ./screens { Screen, clumps, end_key, generated, left_key, loaded, map_of, showing }
+import ./screens { Screen, clumps, end_key, generated, left_key, loaded, showing }
 import ./source { Source, StarFile }
 
 test "the arrows and Home step as Space does, in each stage" {
