@@ -41,6 +41,8 @@ proof fn own_step_then_inside(
   claim adds(before, after, :square(node), stars, chosen)
 
   star = stars[chosen]
+
+  // Adding the own step and then those inside is the same as adding them as one list.
   prove every twentieths in 0..opened {
     steps = steps_from(node, star, chosen, Threshold { twentieths })
     identical(after[twentieths].sum(), before[twentieths].sum().plus_steps(steps, star, stars))

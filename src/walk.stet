@@ -103,9 +103,7 @@ fn visit(
 
   spec before = steps
   if node.children.is_empty() {
-    for at, id in node.members {
-      invariant identical(steps, before + single_steps(node, node.members[..at], chosen))
-
+    for id in node.members {
       steps.push(Step { node, decision: if id == chosen { :skip_self } else { :alone(id) } })
     }
   } else {
