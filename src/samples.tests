@@ -28,6 +28,8 @@ pub fn powers(count: Size) -> Stars {
 // a group they have an error of 25%. Star 2 has no net force.
 pub const three_in_line = "2 0 1\n4 0 2\n6 0 1"
 
+pub const self_pull: [u8] = embed "../samples/self-pull.txt"
+
 pub fn tree_of(stars: Stars) -> Frozen<Tree> { Frozen.of(Tree.new(stars)) }
 
 pub fn walk_of(stars: Stars, chosen: StarId, twentieths: Int) -> Walk {

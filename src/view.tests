@@ -103,6 +103,19 @@ test "w, a, s and d move to a star in that direction" {
   expect (end.x - start.x) * x + (end.y - start.y) * y > 0.0
 }
 
+const readme: [u8] = embed "../README.md"
+
+test "README.md's first walk runs as shown" {
+  file = StarFile.new("self-pull.txt", catalog.parse(samples.self_pull))
+  var screen = Screen(App(Source(clumps, file)))
+  shown = screen.press("2 ").lines().map(line => line.trim_end()).join("\n")
+  expect readme.contains("```\n{shown}\n```")
+  lowered = screen.press("---")
+  for quoted in ["s/d = 0.373 ≥ θ = 0.35: fails", "Open it: too wide for its distance."] {
+    expect lowered.contains(quoted) and readme.contains(quoted)
+  }
+}
+
 test "the third tab is shortened where the top line would be cut, and not on a wider screen" {
   var screen = showing(samples.at([(0.0, 0.0), (1.0, 0.0), (1e4, 0.0), (10_001.0, 0.0)]))
   _ = screen.press("")

@@ -211,11 +211,9 @@ test "the star's own square is opened even when it passes" {
   expect text.contains("θ = 0.75: passes") and text.contains("Open it: it holds the chosen star")
 }
 
-const self_pull: [u8] = embed "../samples/self-pull.txt"
-
 test "in samples/self-pull.txt, the star's own square passes from θ = 0.80, and is still opened" {
   (raise, verdict) = each((5, "≥ θ = 0.75: fails"), (6, "< θ = 0.80: passes"))
-  var screen = screens.showing(catalog.parse(self_pull))
+  var screen = screens.showing(catalog.parse(samples.self_pull))
   own = screen.look("2{"+".repeat(raise)}")
   expect own.header.words().ends_with("saved 66.6% error 0.50%")
   expect own.pane[..4].map(row => row.words()) == [
